@@ -1,0 +1,39 @@
+// Decides whether a throw counts.
+import ./dice { Face }
+
+// A die lies on a face if that face is within this many degrees of flat on the floor.
+pub const steepest_lie = 20
+
+// It lies on that face clearly if every other one is at least this far from flat.
+pub const nearest_rival = 45
+
+// How a die was found at the end of its throw. `tilts` has each face's angle from the floor in
+// degrees, in the order of `Face.all`.
+pub data Rest { is_still: Bool, is_on_floor: Bool, tilts: [Int; 6] }
+
+// A die that hasn't settled clearly on one face is cocked, and its throw doesn't count.
+pub type Landing = on(Face) | cocked
+
+spec fn is_clearly_on(rest: Rest, face: Face) -> Bool {
+  rest.is_still
+    and rest.is_on_floor
+    and rest.tilts[Int(face)] <= 20
+    and every other: Face { other == face or rest.tilts[Int(other)] >= 45 }
+}
+
+pub fn Rest.landing(self) -> Landing {
+  claim every face: Face { (result == :on(face)) == is_clearly_on(self, face) }
+
+  // A die that's moving, or that could as well be read two ways, is never given a number.
+  claim if not @is_still { result == :cocked }
+  claim every face: Face {
+    every other: Face {
+      if other != face and @tilts[Int(other)] <= @tilts[Int(face)] { result != :on(face) }
+    }
+  }
+
+  if not @is_still or not @is_on_floor { return :cocked }
+  face = Face.all.first_where(face => @tilts[Int(face)] <= steepest_lie) else return :cocked
+  has_rival = Face.all.any(other => other != face and @tilts[Int(other)] < nearest_rival)
+  if has_rival { :cocked } else { :on(face) }
+}
