@@ -1,0 +1,83 @@
+// The shape of one die. No Shape can be made in which a face is crushed or turned inside out.
+import ../rules/dice { Face }
+import ./mesh { Vector, mesh }
+
+// Every point stays between these distances from the die's middle.
+pub const thinnest = 0.3
+pub const widest = 2.5
+
+// A face starts with an area of about 3.5, and its number is still legible at this size.
+const smallest_face = 0.8
+const smallest_triangle = 0.0004
+
+const cube_volume: F64 = volume_of(mesh.cube)
+
+// The points are measured from the center of mass, and are those of `mesh`.
+pub type Shape { pub readonly points: List<Vector> }
+  claim @points.size == mesh.cube.size
+  claim every point in @points { is_within_reach(point) }
+  claim every face: Face { is_whole(@points, face) }
+
+fn is_within_reach(point: Vector) -> Bool { thinnest <= point.length() <= widest }
+
+// A face is whole if it has room for its number, and all of it faces away from the die's middle.
+fn is_whole(points: [Vector], face: Face) -> Bool {
+  var area = 0.0
+  for triangle in mesh.faces[Int(face)] {
+    size = triangle.facing(points).length()
+    if not (size >= smallest_triangle and triangle.volume(points) > size * 0.01) { return false }
+    area += size
+  }
+
+  area >= smallest_face
+}
+
+pub fn Shape.of(take points: List<Vector>) -> Shape? {
+  if points.size != mesh.cube.size or not points.all(is_within_reach) { return none }
+  if not Face.all.all(face => is_whole(points, face)) { return none }
+  Shape { points }
+}
+
+pub fn Shape.cube() -> Shape { Shape.of(mesh.cube) else panic("a cube is a sound shape") }
+
+// Putty can't be gained or lost, so this scales the points to a cube's volume, and centers them.
+pub fn Shape.molded_from(points: [Vector]) -> Shape? {
+  middle = center_of(points)
+  scale = (cube_volume / volume_of(points)).cbrt()
+  Shape.of(points.map(point => (point - middle) * scale))
+}
+
+fn volume_of(points: [Vector]) -> F64 {
+  var volume = 0.0
+  for triangles in mesh.faces {
+    for triangle in triangles { volume += triangle.volume(points) }
+  }
+
+  volume
+}
+
+fn center_of(points: [Vector]) -> Vector {
+  var moment = Vector.zero()
+  for triangles in mesh.faces {
+    for triangle in triangles {
+      corners = points[triangle.a.point] + points[triangle.b.point] + points[triangle.c.point]
+      moment += corners * (triangle.volume(points) / 4.0)
+    }
+  }
+
+  moment / volume_of(points)
+}
+
+// The way that a face looks as a whole, whatever dents it has.
+pub fn Shape.normal_of(self, face: Face) -> Vector {
+  var total = Vector.zero()
+  for triangle in mesh.faces[Int(face)] { total += triangle.facing(@points) }
+  total.normalize_or_zero()
+}
+
+// How far the die extends from its middle along a unit vector.
+pub fn Shape.reach(self, direction: Vector) -> F64 {
+  var furthest = 0.0
+  for point in @points { furthest = max(furthest, point.dot(direction)) }
+  furthest
+}
