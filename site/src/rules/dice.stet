@@ -20,6 +20,12 @@ pub table Face | axis: Axis | sign: F64 {
   bottom       | 2          | -1.0
 }
 
+pub fn Face.opposite(self) -> Face {
+  claim result != self and result.axis == @axis
+
+  Face.all[Int(self) ^ 1]
+}
+
 // Opposite faces carry the same number. So even a wedge, whose top isn't level, shows the number of
 // the face that it rests on.
 pub fn Die.number_on(self, face: Face) -> Int { @numbers[face.axis] }
