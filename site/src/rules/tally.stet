@@ -35,6 +35,13 @@ pub spec fn Tally.has_nothing_of(self, die: Die) -> Bool {
     and @duel_of(die.previous()) == Duel {}
 }
 
+// Whether two tallies have the same counts wherever `die` took part.
+pub spec fn Tally.agrees_on(self, other: Tally, die: Die) -> Bool {
+  @landings_of(die) == other.landings_of(die)
+    and @duel_of(die) == other.duel_of(die)
+    and @duel_of(die.previous()) == other.duel_of(die.previous())
+}
+
 pub fn Tally.forget(edit self, die: Die) {
   claim @has_nothing_of(die)
   claim every other: Die {
@@ -78,11 +85,7 @@ pub fn Tally.record(edit self, round: Round) {
 
   // A die that took no part leaves no trace.
   claim every die: Die {
-    if round.of(die) is none {
-      @landings_of(die) == (old self).landings_of(die)
-        and @duel_of(die) == (old self).duel_of(die)
-        and @duel_of(die.previous()) == (old self).duel_of(die.previous())
-    }
+    if round.of(die) is none { @agrees_on(old self, die) }
   }
 
   @record_die(round, :coral)

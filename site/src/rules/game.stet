@@ -1,0 +1,92 @@
+// The dice's current shapes, and the tallies that were made with them. Only this file can change
+// either, so a shape can't be changed without its tallies being cleared.
+import ../putty/shape { Shape }
+import ./dice { Die }
+import ./tally { Round, Tally }
+
+// How many times each die has been reshaped. A throw takes a while, so it carries the editions of
+// the shapes that were thrown, and may find that they're out of date when it's done.
+pub type Editions = [Size; 3]
+
+pub type Thrower = copies | player
+
+pub type Game {
+  pub readonly shapes: [Frozen<Shape>; 3],
+  pub readonly editions: Editions,
+  pub readonly copies: Tally,
+  pub readonly player: Tally,
+}
+
+pub fn Game.new(take shapes: [Frozen<Shape>; 3]) -> Game {
+  claim every die: Die { result.has_nothing_of(die) }
+
+  Game { shapes, editions: [0; 3], copies: Tally(), player: Tally() }
+}
+
+pub fn Game.shape_of(self, die: Die) -> Frozen<Shape> { @shapes[Int(die)] }
+pub fn Game.edition_of(self, die: Die) -> Size { @editions[Int(die)] }
+
+spec fn Game.has_nothing_of(self, die: Die) -> Bool {
+  @copies.has_nothing_of(die) and @player.has_nothing_of(die)
+}
+
+pub fn Game.reshape(edit self, die: Die, take shape: Frozen<Shape>) {
+  claim identical(@shape_of(die), shape) and @has_nothing_of(die)
+  claim @edition_of(die) > (old self).edition_of(die)
+
+  // What the other two dice have done, alone and against each other, still stands.
+  claim @copies.duel_of(die.next()) == (old @copies).duel_of(die.next())
+  claim @player.duel_of(die.next()) == (old @player).duel_of(die.next())
+  claim every other: Die {
+    other == die
+      or (identical(@shape_of(other), (old self).shape_of(other))
+        and @edition_of(other) == (old self).edition_of(other)
+        and @copies.landings_of(other) == (old @copies).landings_of(other)
+        and @player.landings_of(other) == (old @player).landings_of(other))
+  }
+
+  @shapes[Int(die)] = shape
+  @editions[Int(die)] += 1
+  @copies.forget(die)
+  @player.forget(die)
+}
+
+// Tallies a round that was thrown with the shapes of `editions`, leaving out any that's changed.
+pub fn Game.record(edit self, thrower: Thrower, editions: Editions, round: Round) {
+  claim identical(@shapes, old @shapes) and @editions == old @editions
+  claim if thrower == :copies { @player == old @player } else { @copies == old @copies }
+  claim if editions == @editions and thrower == :copies { @copies == recorded(old @copies, round) }
+  claim if editions == @editions and thrower == :player { @player == recorded(old @player, round) }
+
+  // A throw that began before a die was reshaped never shows up in the new shape's tallies.
+  claim every die: Die {
+    if editions[Int(die)] != @edition_of(die) {
+      @copies.agrees_on(old @copies, die) and @player.agrees_on(old @player, die)
+    }
+  }
+
+  current = @without_old_shapes(round, editions)
+  match thrower {
+    :copies => @copies.record(current)
+    :player => @player.record(current)
+  }
+}
+
+fn Game.without_old_shapes(self, round: Round, editions: Editions) -> Round {
+  claim every die: Die {
+    result.of(die) == if editions[Int(die)] == @edition_of(die) { round.of(die) } else { none }
+  }
+
+  var current = round
+  for die in Die.all {
+    if editions[Int(die)] != @edition_of(die) { current.landings[Int(die)] = none }
+  }
+
+  current
+}
+
+spec fn recorded(tally: Tally, round: Round) -> Tally {
+  var after = tally
+  after.record(round)
+  after
+}
