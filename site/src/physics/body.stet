@@ -1,0 +1,153 @@
+// One die in motion. It moves as a rigid body that sinks a little way into whatever it touches, and
+// is pushed back as if by a spring. Lengths are in half widths of a cube, and z points up.
+import random { Rng }
+import vectors { vec3 }
+import extra/space
+import ../putty/mesh { Vector }
+import ../rules/landing { Landing, Rest }
+import ./solid { Matrix, Plane, Solid }
+
+pub type Turn = space.Quat<F64>
+
+// The physics always moves in steps of this many seconds.
+pub const tick = 1.0 / 240.0
+
+// A die that hasn't stopped after this many seconds is cocked.
+pub const longest_throw = 8.0
+
+pub const floor = Plane { normal: vec3(0.0, 0.0, 1.0), offset: 0.0 }
+
+const gravity = 70.0
+const stiffness = 4200.0
+const damping = 20.0
+const friction = 0.6
+
+// The drag on a contact that's barely slipping. Much more than this would be unstable.
+const grip = 35.0
+
+// A die has settled once it has stayed this slow for this many seconds.
+const still_speed = 0.08
+const settling_time = 0.25
+
+pub data Body {
+  position: Vector,
+  turn: Turn,
+  velocity: Vector = Vector.zero(),
+  angular_momentum: Vector = Vector.zero(),
+  // The seconds for which it has been still.
+  stillness: F64 = 0.0,
+}
+
+// A patch where a die is pressed into something. `point` is its middle, `normal` is the way that
+// the die is pushed, and `spread` is the mean square distance of the patch from its middle.
+pub data Contact { point: Vector, normal: Vector, depth: F64, spread: F64 }
+
+// Gathers the points that have sunk into something. The deeper ones count for more.
+pub type Patch {
+  weight: F64 = 0.0,
+  deepest: F64 = 0.0,
+  points: Vector = Vector.zero(),
+  squares: F64 = 0.0,
+}
+
+pub fn Patch.new() -> Patch { Patch {} }
+
+pub fn Patch.add(edit self, point: Vector, depth: F64) {
+  @weight += depth
+  @deepest = max(@deepest, depth)
+  @points += point * depth
+  @squares += point.length_squared() * depth
+}
+
+// The points were measured in `body`'s own frame, and `normal` is in the world's.
+pub fn Patch.contact(self, body: Body, normal: Vector) -> Contact? {
+  if @weight == 0.0 { return none }
+  middle = @points / @weight
+  spread = max(0.0, @squares / @weight - middle.length_squared())
+  Contact { point: body.to_world(middle), normal, depth: @deepest, spread }
+}
+
+pub fn Body.to_world(self, point: Vector) -> Vector { @position + @turn.rotate(point) }
+
+pub fn Body.spin(self, solid: Solid) -> Vector {
+  @turn.rotate(solid.inverse_inertia.apply(@turn.inverse().rotate(@angular_momentum)))
+}
+
+pub fn Body.velocity_at(self, solid: Solid, point: Vector) -> Vector {
+  @velocity + @spin(solid).cross(point - @position)
+}
+
+pub fn Body.touching(self, solid: Solid, plane: Plane) -> Contact? {
+  own = Plane { normal: @turn.inverse().rotate(plane.normal), offset: plane.depth_of(@position) }
+  if own.offset < -solid.radius { return none }
+
+  var patch = Patch()
+  for foot in solid.feet {
+    depth = own.depth_of(foot)
+    if depth > 0.0 { patch.add(foot, depth) }
+  }
+
+  patch.contact(self, plane.normal)
+}
+
+// What a contact does to a die in one tick.
+pub data Shove { point: Vector, force: Vector, torque: Vector }
+
+// `velocity` and `spin` are the die's at the contact, relative to what it touches.
+pub fn Contact.shove(self, velocity: Vector, spin: Vector) -> Shove {
+  parting = velocity.dot(@normal)
+  load = max(0.0, stiffness * @depth - damping * parting)
+  slip = velocity - @normal * parting
+
+  // A wide patch resists rocking and twisting, and even a small one resists rolling, as putty does.
+  width = @spread + 0.06
+  Shove {
+    point: @point,
+    force: @normal * load - at_most(slip * grip, friction * load),
+    torque: -at_most(spin * (damping * width), 0.2 * load * width.sqrt()),
+  }
+}
+
+pub fn at_most(vector: Vector, length: F64) -> Vector {
+  if vector.length() <= length { vector } else { vector * (length / vector.length()) }
+}
+
+pub fn Body.receive(edit self, shove: Shove) {
+  @velocity += shove.force * tick
+  @angular_momentum += ((shove.point - @position).cross(shove.force) + shove.torque) * tick
+}
+
+// Bounces off something that doesn't move.
+pub fn Body.rebound(edit self, solid: Solid, contact: Contact) {
+  @receive(contact.shove(@velocity_at(solid, contact.point), @spin(solid)))
+}
+
+// Moves on by one tick.
+pub fn Body.fall(edit self, solid: Solid) {
+  spin = @spin(solid)
+  @velocity.z -= gravity * tick
+  @position += @velocity * tick
+  @turn = Turn.from_rotation_vector(spin * tick).times(@turn).normalize() else @turn
+  is_slow = @velocity.length() < still_speed and spin.length() < still_speed
+  @stillness = if is_slow { @stillness + tick } else { 0.0 }
+}
+
+pub fn Body.is_still(self) -> Bool { @stillness >= settling_time }
+
+pub fn Body.landing(self, solid: Solid) -> Landing {
+  down = @turn.inverse().rotate(-floor.normal)
+  var tilts = [0; 6]
+  for face, normal in solid.face_normals {
+    tilts[face] = space.angle_between(normal, down).to_degrees().round().to_int_clamped()
+  }
+
+  Rest { is_still: @is_still(), is_on_floor: @touching(solid, floor) is not none, tilts }.landing()
+}
+
+pub fn random_vector(edit rng: Rng) -> Vector { vec3(rng.normal(), rng.normal(), rng.normal()) }
+
+// Every way of holding a die is equally likely.
+pub fn random_turn(edit rng: Rng) -> Turn {
+  Turn { parts: [rng.normal(), rng.normal(), rng.normal(), rng.normal()] }.normalize()
+    else Turn.identity()
+}

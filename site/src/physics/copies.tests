@@ -1,0 +1,58 @@
+import ../putty/molding { pinched, thumbed }
+import ../putty/shape { Shape }
+import ../rules/dice { Die }
+
+const up = vec3(0.0, 0.0, 1.0)
+
+// How often a shape lands on each face, and last how often it's cocked.
+fn outcomes(shape: Shape, throws: Size) -> [Int; 7] {
+  solid = Solid.of(shape)
+  var rng = random.new(1), counts = [0; 7]
+  for _ in 0..throws {
+    match throw_copy(solid, edit rng) {
+      :on(face) => counts[Int(face)] += 1
+      :cocked => counts[6] += 1
+    }
+  }
+
+  counts
+}
+
+test "a cube is fair, and is hardly ever cocked" {
+  counts = outcomes(Shape.cube(), 1200)
+
+  // Each count should be 200, with a standard deviation of 13.
+  expect counts[..6].all(count => 160 <= count <= 240)
+  expect counts[6] <= 6
+}
+
+test "a slab lands on its broad faces, and a bar never on its ends" {
+  slab = outcomes(pinched(Shape.cube(), :top, up, 0.65), 200)
+  expect slab[4] + slab[5] >= 190 and slab[4] >= 70 and slab[5] >= 70
+  bar = outcomes(pinched(Shape.cube(), :top, up, -0.8), 200)
+  expect bar[4] + bar[5] == 0 and bar[..4].all(count => count >= 30)
+}
+
+test "a wedge can stand on its thick end, but not on its thin one" {
+  wedge = outcomes(pinched(Shape.cube(), :top, vec3(0.8, 0.0, 1.0), 0.7), 200)
+  expect wedge[0] == 0 and wedge[1] >= 15
+}
+
+test "a die can't lie on a face that has a large lump" {
+  expect outcomes(thumbed(Shape.cube(), up, up), 200)[4] == 0
+}
+
+test "a die that sits out has no landing, and the seed decides the rest" {
+  cube = Solid.of(Shape.cube())
+  rounds = throw_rounds([cube, none, cube], 20, 7)
+  expect rounds.size == 20
+  expect rounds.all(round => Die.all.map(die => round.of(die) is none) == [false, true, false])
+  expect rounds == throw_rounds([cube, none, cube], 20, 7)
+  expect rounds != throw_rounds([cube, none, cube], 20, 8)
+}
+
+test "a cube's inertia is a little under a box's, the same about every axis" {
+  inverse = Solid.of(Shape.cube()).inverse_inertia
+  for moment in [inverse.x.x, inverse.y.y, inverse.z.z] { expect 0.6 < 1.0 / moment < 2.0 / 3.0 }
+  expect inverse.x.y.abs() < 1e-9
+}

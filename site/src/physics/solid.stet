@@ -1,0 +1,51 @@
+// What the physics needs to know about a shape, worked out once. Every die has a mass of 1.
+import extra/space
+import ../putty/mesh { Vector, mesh }
+import ../putty/shape { Shape }
+import ../rules/dice { Face }
+
+pub type Matrix = space.Mat3<F64>
+
+// The points whose dot product with `normal` is less than `offset` are behind the plane.
+pub data Plane { normal: Vector, offset: F64 }
+
+pub fn Plane.depth_of(self, point: Vector) -> F64 { @offset - point.dot(@normal) }
+
+pub data Solid {
+  feet: List<Vector>,
+  radius: F64,
+  inverse_inertia: Matrix,
+  face_normals: List<Vector>,
+}
+
+pub fn Solid.of(shape: Shape) -> Solid {
+  Solid {
+    feet: mesh.feet.map(point => shape.points[point]),
+    radius: shape.points.map(point => point.length()).max() else 0.0,
+    inverse_inertia: inertia_of(shape).inverse() else panic("a shape has volume"),
+    face_normals: Face.all.map(face => shape.normal_of(face)),
+  }
+}
+
+// The matrix that takes v to a times b·v.
+pub fn outer(a: Vector, b: Vector) -> Matrix { Matrix { x: a * b.x, y: a * b.y, z: a * b.z } }
+
+// This adds up the tetrahedra between the die's middle and each triangle.
+fn inertia_of(shape: Shape) -> Matrix {
+  var spread = Matrix.from_scale(Vector.zero()), volume = 0.0
+  for triangles in mesh.faces {
+    for triangle in triangles {
+      (a, b, c) = (
+        shape.points[triangle.a.point],
+        shape.points[triangle.b.point],
+        shape.points[triangle.c.point],
+      )
+      part = triangle.volume(shape.points)
+      spread += (outer(a, a) + outer(b, b) + outer(c, c) + outer(a + b + c, a + b + c))
+        * (part / 20.0)
+      volume += part
+    }
+  }
+
+  (Matrix.identity() * (spread.x.x + spread.y.y + spread.z.z) - spread) / volume
+}
