@@ -110,3 +110,16 @@ pub fn Triangle.facing(self, points: [Vector]) -> Vector {
 pub fn Triangle.volume(self, points: [Vector]) -> F64 {
   @facing(points).dot(points[@a.point]) / 3.0
 }
+
+// The way that the surface looks at each point.
+pub fn normals_of(points: [Vector]) -> List<Vector> {
+  var totals = List.filled(points.size, Vector.zero())
+  for triangles in mesh.faces {
+    for triangle in triangles {
+      facing = triangle.facing(points)
+      for corner in [triangle.a, triangle.b, triangle.c] { totals[corner.point] += facing }
+    }
+  }
+
+  totals.map(total => total.normalize_or_zero())
+}

@@ -75,19 +75,6 @@ pub fn Shape.normal_of(self, face: Face) -> Vector {
   total.normalize_or_zero()
 }
 
-// The way that the surface looks at each point.
-pub fn Shape.normals(self) -> List<Vector> {
-  var totals = List.filled(@points.size, Vector.zero())
-  for triangles in mesh.faces {
-    for triangle in triangles {
-      facing = triangle.facing(@points)
-      for corner in [triangle.a, triangle.b, triangle.c] { totals[corner.point] += facing }
-    }
-  }
-
-  totals.map(total => total.normalize_or_zero())
-}
-
 // How far the die extends from its middle along a unit vector.
 pub fn Shape.reach(self, direction: Vector) -> F64 {
   var furthest = 0.0
