@@ -45,3 +45,42 @@ main > header p { color: var(--muted-foreground) }
 .seat.sky { --x: 153; --y: 427 }
 
 .bench canvas { display: block; width: 100%; touch-action: none; cursor: grab }
+
+.circle > svg { position: absolute; inset: 0; width: 100%; overflow: visible }
+
+.arrow { color: var(--putty); transition: scale 0.35s, color 0.35s, opacity 0.35s }
+.arrow.backward { scale: -1 1 }
+.arrow .shaft { fill: none; stroke: currentColor; stroke-linecap: round }
+.arrow .head { fill: currentColor; stroke: currentColor; stroke-width: 6; stroke-linejoin: round }
+.arrow.unsure { opacity: 0.45 }
+.arrow.unsure .shaft { stroke-dasharray: 0 17 }
+.arrow.blank { color: var(--muted-foreground) }
+.arrow.blank .head { display: none }
+
+.score, .verdict {
+  position: absolute;
+  left: calc(var(--x) * var(--unit));
+  top: calc(var(--y) * var(--unit));
+  display: grid;
+  justify-items: center;
+  margin: 0;
+  translate: -50% -50%;
+  font-size: max(11px, 14 * var(--unit));
+  font-variant-numeric: tabular-nums;
+  line-height: 1.25;
+  text-align: center;
+  pointer-events: none;
+}
+
+.score { white-space: nowrap }
+.score.after-coral { --x: 578; --y: 180 }
+.score.after-honey { --x: 330; --y: 578 }
+.score.after-sky { --x: 82; --y: 180 }
+.score strong { color: var(--putty-text); font: 800 2.1em / 1.1 var(--font-heading) }
+.score.unsure strong { color: var(--muted-foreground) }
+.score span { font-weight: 600 }
+.score small, .verdict small { color: var(--muted-foreground); font-size: 0.92em }
+
+.verdict { --x: 330; --y: 385; gap: 0.45em; width: calc(156 * var(--unit)) }
+.verdict h2 { display: grid; align-items: end; min-height: 2.2em; margin: 0; font-size: 1.55em; font-weight: 800; line-height: 1.1 }
+.verdict progress { width: 70%; height: 4px }

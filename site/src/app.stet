@@ -1,7 +1,10 @@
 import site
 import ./page/circle { Circle }
 
-const config = site.Config { base: "./", wasm: ["site/src/paint/sprite"] }
+const config = site.Config {
+  base: "./",
+  wasm: ["site/src/paint/sprite", "site/src/physics/copies"],
+}
 
 view Page() {
   <main>

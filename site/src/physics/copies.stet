@@ -7,15 +7,11 @@ import ../rules/tally { Round }
 import ./body { Body, floor, longest_throw, random_turn, random_vector, tick }
 import ./solid { Solid }
 
-// A die that's none sits these rounds out.
-export fn throw_rounds(solids: [Solid?], count: Size, seed: Int) -> List<Round> {
+export fn throw_rounds(solids: [Solid], count: Size, seed: Int) -> List<Round> {
   var rng = random.new(seed), rounds = List<Round>()
   for _ in 0..count {
     var round = Round { landings: [none, none, none] }
-    for die, solid in solids {
-      if solid is some(thrown) { round.landings[die] = throw_copy(thrown, edit rng) }
-    }
-
+    for die, solid in solids { round.landings[die] = throw_copy(solid, edit rng) }
     rounds.push(round)
   }
 

@@ -42,13 +42,14 @@ test "a die can't lie on a face that has a large lump" {
   expect outcomes(thumbed(Shape.cube(), up, up), 200)[4] == 0
 }
 
-test "a die that sits out has no landing, and the seed decides the rest" {
+test "each die of a round is thrown with its own shape, and the seed decides the rest" {
   cube = Solid.of(Shape.cube())
-  rounds = throw_rounds([cube, none, cube], 20, 7)
-  expect rounds.size == 20
-  expect rounds.all(round => Die.all.map(die => round.of(die) is none) == [false, true, false])
-  expect rounds == throw_rounds([cube, none, cube], 20, 7)
-  expect rounds != throw_rounds([cube, none, cube], 20, 8)
+  solids = [cube, Solid.of(pinched(Shape.cube(), :top, up, 0.9)), cube]
+  rounds = throw_rounds(solids, 20, 7)
+  on_top = Die.all.map(die => rounds.count(round => round.of(die) is some(:on(:top | :bottom))))
+  expect on_top[0] < 14 and on_top[1] == 20 and on_top[2] < 14
+  expect rounds == throw_rounds(solids, 20, 7)
+  expect rounds != throw_rounds(solids, 20, 8)
 }
 
 test "a cube's inertia is a little under a box's, the same about every axis" {
