@@ -28,6 +28,9 @@ main > header { grid-column: 1 / -1 }
 h1 { font-size: 2rem; font-weight: 800; letter-spacing: -0.02em }
 main > header p { color: var(--muted-foreground) }
 
+.tools { position: relative; z-index: 1 }
+.tools p { margin: 0.5rem 0 0 }
+
 /* The circle is laid out on a grid of 660 by 620, which --unit scales to fit. */
 .molding { container-type: inline-size }
 .circle { --unit: calc(100cqw / 660); position: relative; aspect-ratio: 660 / 620 }
@@ -38,13 +41,21 @@ main > header p { color: var(--muted-foreground) }
   top: calc(var(--y) * var(--unit));
   width: calc(290 * var(--unit));
   translate: -50% -50%;
+  pointer-events: none;
 }
 
 .seat.coral { --x: 330; --y: 120 }
 .seat.honey { --x: 507; --y: 427 }
 .seat.sky { --x: 153; --y: 427 }
 
-.bench canvas { display: block; width: 100%; touch-action: none; cursor: grab }
+/* The canvas is clipped to a disk, so that its empty corners leave room to scroll on a phone. */
+.bench { position: relative; pointer-events: none; filter: drop-shadow(0 10px 9px rgb(70 30 10 / 0.22)) }
+.bench canvas { display: block; width: 100%; clip-path: circle(); pointer-events: auto; touch-action: none; cursor: move }
+.bench.offering canvas { cursor: grab }
+.bench.held canvas { cursor: grabbing }
+
+.cue { position: absolute; inset: 0; overflow: visible; fill: white; stroke: #3a2430; stroke-width: 4; stroke-linejoin: round; paint-order: stroke }
+.cue text { font: 700 14px var(--font-heading); text-anchor: middle; dominant-baseline: middle }
 
 .circle > svg { position: absolute; inset: 0; width: 100%; overflow: visible }
 

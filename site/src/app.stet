@@ -1,5 +1,7 @@
 import site
 import ./page/circle { Circle }
+import ./page/handling { Tool }
+import ./page/tools { Tools }
 
 const config = site.Config {
   base: "./",
@@ -7,6 +9,8 @@ const config = site.Config {
 }
 
 view Page() {
+  var tool = Tool.pinch
+
   <main>
     <header>
       <h1>"Three Squashy Dice"</h1>
@@ -14,6 +18,9 @@ view Page() {
         "As cubes, each of these dice tends to beat the next. Squash one, and see what becomes of the circle."
       </p>
     </header>
-    <section class="molding" aria-label="The circle"><Circle/></section>
+    <section class="molding" aria-label="The circle">
+      <Tools tool={edit @tool}/>
+      <Circle tool={@tool}/>
+    </section>
   </main>
 }

@@ -1,4 +1,4 @@
-import test_tabs { BrowserTab, becomes_true, css, open_tab, role }
+import test_tabs { BrowserTab, becomes_true, css, open_tab, role, wait }
 
 with test_tabs
 
@@ -15,6 +15,37 @@ fn scores(tab: BrowserTab) -> List<(Int, Int)> {
     (wins.to_int() else 0, (losses else "").to_int() else 0)
   })
 }
+
+// A spot in a die's close-up is given as if that were 290 pixels wide. These are the middle and the
+// right-hand edge of the top face, and a spot beside the die.
+const top = (145.0, 95.0)
+const top_edge = (195.0, 92.0)
+const beside = (30.0, 145.0)
+
+// A slab spreads over this spot, and a cube doesn't reach it.
+const past_the_cube = (60.0, 145.0)
+
+fn point_at(tab: BrowserTab, die: Str, spot: (F64, F64)) {
+  target = role(:img, "The {die} die")
+  scale = tab.bounding_box(target).width / 290.0
+  tab.point_at(target, spot.0 * scale, spot.1 * scale)
+}
+
+fn drag(tab: BrowserTab, die: Str, from: (F64, F64), right: F64, down: F64) {
+  point_at(tab, die, from)
+  tab.pointer_down()
+  point_at(tab, die, (from.0 + right / 2.0, from.1 + down / 2.0))
+  point_at(tab, die, (from.0 + right, from.1 + down))
+  tab.pointer_up()
+}
+
+fn covers(tab: BrowserTab, die: Str, spot: (F64, F64)) -> Bool {
+  target = role(:img, "The {die} die")
+  scale = tab.bounding_box(target).width / 290.0
+  tab.color_at(target, spot.0 * scale, spot.1 * scale).a > 0
+}
+
+fn bouts(tab: BrowserTab) -> List<Int> { scores(tab).map(((wins, losses)) => wins + losses) }
 
 test "each die is drawn in its own color" {
   tab = open_tab("/")
@@ -38,4 +69,77 @@ test "as cubes, each die beats the next about five times in nine" {
     expect share.is_near(55.6, 2.5) and 3950 <= wins + losses <= 4000
     expect tab.texts(css(".score strong"))[at] == "{share.round().to_fixed(0)}%"
   }
+}
+
+test "a slab that always shows 9 turns Sky's arrow around, and beats both" {
+  tab = open_tab("/")
+  drag(tab, "Coral", top, 0.0, 70.0)
+  expect covers(tab, "Coral", past_the_cube)
+  wait(500ms)
+  expect verdict(tab) == "Coral beats both"
+  expect tab.texts(css(".after-sky span")) == ["Coral beats Sky"]
+  expect tab.texts(css(".after-sky strong")) == ["100%"]
+  expect tab.count(css(".arrow.coral.backward")) == 1 and tab.count(css(".arrow.backward")) == 1
+}
+
+test "a pinch clears the die's two arrows and leaves the third" {
+  tab = open_tab("/")
+  wait(500ms)
+  before = bouts(tab)
+  drag(tab, "Honey", top, 0.0, 20.0)
+  expect before.all(count => count > 400)
+  expect bouts(tab)[0] <= 50 and bouts(tab)[1] <= 50 and bouts(tab)[2] >= before[2]
+}
+
+test "clicking or turning a die clears nothing" {
+  tab = open_tab("/")
+  wait(500ms)
+  drag(tab, "Honey", top, 1.0, 1.0)
+  expect covers(tab, "Honey", (78.0, 145.0))
+  drag(tab, "Honey", beside, 53.0, 0.0)
+  expect not covers(tab, "Honey", (78.0, 145.0))
+  expect bouts(tab).all(count => count > 400) and tab.is_disabled("Undo")
+}
+
+test "the pointer says what a push would make" {
+  tab = open_tab("/")
+  point_at(tab, "Sky", top)
+  expect tab.texts(css(".cue text")) == ["slab"]
+  point_at(tab, "Sky", top_edge)
+  expect tab.texts(css(".cue text")) == ["wedge"]
+  point_at(tab, "Sky", beside)
+  expect tab.count(css(".cue")) == 0
+}
+
+test "the thumb pulls a lump, and Undo takes back the whole drag" {
+  tab = open_tab("/")
+  tab.click("Thumb")
+  drag(tab, "Sky", top, 0.0, -60.0)
+  expect covers(tab, "Sky", (145.0, 58.0)) and not covers(tab, "Sky", (185.0, 58.0))
+  wait(300ms)
+  tab.click("Undo")
+  expect not covers(tab, "Sky", (145.0, 58.0)) and bouts(tab)[1] <= 50
+  expect tab.is_disabled("Undo") and tab.is_disabled("Cubes again")
+}
+
+test "starting over keeps the tallies of dice that were still cubes, and can be undone" {
+  tab = open_tab("/")
+  drag(tab, "Coral", top, 0.0, 70.0)
+  wait(500ms)
+  tab.click("Cubes again")
+  expect not covers(tab, "Coral", past_the_cube)
+  expect bouts(tab)[0] <= 50 and bouts(tab)[1] > 400
+  tab.click("Undo")
+  expect covers(tab, "Coral", past_the_cube)
+}
+
+test "a drag lets go of a die that's reshaped under it" {
+  tab = open_tab("/")
+  point_at(tab, "Coral", top)
+  tab.pointer_down()
+  point_at(tab, "Coral", (145.0, 130.0))
+  tab.press_in("Undo", "enter")
+  point_at(tab, "Coral", (145.0, 160.0))
+  tab.pointer_up()
+  expect tab.is_disabled("Cubes again")
 }

@@ -3,17 +3,18 @@ import ../rules/dice { Die }
 import ../rules/standing { Standing, bouts_wanted, fewest_bouts, is_complete, standing_of }
 import ./arrow { Arrow, Score }
 import ./bench { Bench }
+import ./handling { Tool }
 import ./session
 
 live copies = session.game.copies
 
-pub view Circle() {
+pub view Circle(tool: Tool) {
   <div class="circle">
     <svg viewBox="0 0 660 620" aria-hidden="true">
       for die in Die.all { <Arrow die={die} duel={@copies.duel_of(die)}/> }
     </svg>
     for die in Die.all {
-      <div class="seat {die.name}"><Bench die={die}/></div>
+      <div class="seat {die.name}"><Bench die={die} tool={tool}/></div>
       <Score die={die} duel={@copies.duel_of(die)}/>
     }
     <Verdict/>

@@ -1,19 +1,46 @@
 // The game that's being played, which the rest of the page reads and asks to change.
 import worker
+import extra/undo
 import ../physics/copies { throw_rounds }
 import ../physics/solid { Solid }
 import ../putty/shape { Shape }
+import ../rules/dice { Die }
 import ../rules/game { Game }
 import ../rules/standing { is_complete }
 import ../rules/tally { Round }
 
 const rounds_per_batch = 50
+const cube: Frozen<Shape> = Frozen.of(Shape.cube())
 
-pub var game = new_game()
+pub var game = Game(cubes())
+var history = undo.History<[Frozen<Shape>; 3]>.new(max_steps: 100)
 
-fn new_game() -> Game {
-  cube = Frozen.of(Shape.cube())
-  Game([cube, cube, cube])
+pub live can_undo = @history.can_undo()
+pub live has_dents = @game.shapes != cubes()
+
+fn cubes() -> [Frozen<Shape>; 3] { [cube; 3] }
+
+// A gesture reshapes a die many times, and Undo goes back to the one that `begins_step`. This
+// returns false if the die already has the shape, in which case its tallies still stand.
+pub fn reshape(die: Die, shape: Shape, begins_step: Bool = true) -> Bool {
+  if shape == @game.shape_of(die).value { return false }
+  if begins_step { @history.record(@game.shapes) }
+  @game.reshape(die, Frozen.of(shape))
+  true
+}
+
+pub fn take_back() {
+  var shapes = copy @game.shapes
+  if @history.undo(edit shapes) { restore(shapes) }
+}
+
+pub fn start_over() {
+  if @has_dents { @history.record(@game.shapes) }
+  restore(cubes())
+}
+
+fn restore(shapes: [Frozen<Shape>; 3]) {
+  for die in Die.all { _ = reshape(die, shapes[Int(die)].value, begins_step: false) }
 }
 
 task throw_copies {

@@ -26,9 +26,10 @@ pub fn Camera.scale_at(self, point: Vector) -> F64 {
   @zoom * @distance / (@distance - point.dot(@back))
 }
 
-pub fn Camera.project(self, point: Vector) -> Spot {
-  @center + vec2(point.x, -point.dot(@up)) * @scale_at(point)
-}
+pub fn Camera.project(self, point: Vector) -> Spot { @center + @flatten(point) * @scale_at(point) }
+
+// How a direction in the world looks in the picture. It's short if it points at the camera.
+pub fn Camera.flatten(self, direction: Vector) -> Spot { vec2(direction.x, -direction.dot(@up)) }
 
 // The move in the world, square to the camera, that looks like `drag` in the picture.
 pub fn Camera.across(self, drag: Spot) -> Vector { (right * drag.x - @up * drag.y) / @zoom }

@@ -1,7 +1,7 @@
 // The ways that putty gives. Each one proposes new points, and `Shape` decides whether they'll do.
 import ../rules/dice { Face }
 import ./mesh { Vector }
-import ./shape { Shape }
+import ./shape { Shape, thinnest }
 
 // A thumb drags the putty that's within this distance of it.
 pub const thumb_radius = 1.05
@@ -11,19 +11,32 @@ pub fn pinch_axis(shape: Shape, face: Face) -> Vector {
   (shape.normal_of(face) - shape.normal_of(face.opposite())).normalize_or_zero()
 }
 
-// Pinches `face` and its opposite together, by `depth` where the fingers are. A negative depth
-// draws them apart. A grip in the middle of the face makes a slab, and one at its edge a wedge.
-pub fn pinched(shape: Shape, face: Face, grip: Vector, depth: F64) -> Shape {
+// Where a pinch is thinnest, and how much it tapers, from 0 for a slab to 1 for a wedge.
+pub data Taper { thin_end: Vector, amount: F64 }
+
+// A grip in the middle of a face makes a slab, and one at its edge makes a wedge.
+pub fn taper_at(shape: Shape, face: Face, grip: Vector) -> Taper {
   axis = pinch_axis(shape, face)
   off_center = grip - axis * grip.dot(axis)
-  thin_end = off_center.normalize_or_zero()
-  (height, length) = (shape.reach(axis), max(shape.reach(thin_end), 0.1))
-  taper = ((off_center.length() / length - 0.4) / 0.35).clamp(0.0, 1.0)
+  thin_end = off_center.normalize() else return Taper { thin_end: Vector.zero(), amount: 0.0 }
+  Taper {
+    thin_end,
+    amount: ((off_center.length() / shape.reach(thin_end) - 0.5) / 0.2).clamp(0.0, 1.0),
+  }
+}
+
+// Pinches `face` and its opposite together, by `depth` where the fingers are. A negative depth
+// draws them apart.
+pub fn pinched(shape: Shape, face: Face, grip: Vector, depth: F64) -> Shape {
+  axis = pinch_axis(shape, face)
+  taper = taper_at(shape, face, grip)
+  (height, length) = (shape.reach(axis), max(shape.reach(taper.thin_end), thinnest))
   strain = (depth / height).clamp(-1.5, 0.9)
 
   as_far_as_it_gives(shape, share => shape.points.map(point => {
     level = point.dot(axis)
-    squash = strain * share * (1.0 - taper * (1.0 - point.dot(thin_end) / length) / 2.0)
+    squash =
+      strain * share * (1.0 - taper.amount * (1.0 - point.dot(taper.thin_end) / length) / 2.0)
 
     // What's squeezed out bulges at the sides, most of all halfway between the fingers.
     bulge = 1.0 + 0.1 * squash * (1.0 - (level / height).powi(2))
