@@ -95,3 +95,40 @@ main > header p { color: var(--muted-foreground) }
 .verdict { --x: 330; --y: 385; gap: 0.45em; width: calc(156 * var(--unit)) }
 .verdict h2 { display: grid; align-items: end; min-height: 2.2em; margin: 0; font-size: 1.55em; font-weight: 800; line-height: 1.1 }
 .verdict progress { width: 70%; height: 4px }
+
+.odds {
+  position: absolute;
+  top: 85%;
+  left: 50%;
+  display: grid;
+  grid-template-columns: repeat(3, 1fr);
+  gap: 0.15em 0.25em;
+  width: calc(184 * var(--unit));
+  translate: -50%;
+  font-size: max(11px, 13 * var(--unit));
+  font-variant-numeric: tabular-nums;
+}
+
+.odds h3 { grid-column: 1 / -1; margin: 0; color: var(--putty-text); font-size: 1.1em; font-weight: 800; text-align: center; white-space: nowrap }
+.odds h3 small { color: var(--muted-foreground); font-size: 0.85em; font-weight: 400 }
+
+/* Each button fills from the left, as a bar would. */
+.odds button {
+  display: flex;
+  flex-wrap: wrap;
+  align-items: baseline;
+  justify-content: center;
+  gap: 0 0.35em;
+  padding: 0.25em 0;
+  border-radius: 0.6em;
+  background: linear-gradient(to right, color-mix(in srgb, var(--putty) 55%, transparent) var(--share), transparent 0) color-mix(in srgb, var(--putty) 15%, var(--paper));
+  box-shadow: inset 0 0 0 1px color-mix(in srgb, var(--putty) 55%, transparent);
+  font-size: 1em;
+  pointer-events: auto;
+  touch-action: manipulation;
+  cursor: pointer;
+}
+
+.odds button:hover { box-shadow: inset 0 0 0 2px var(--putty) }
+.odds button:active { scale: 1.04 0.92 }
+.odds b { font-size: 1.25em; font-weight: 800 }

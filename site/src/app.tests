@@ -143,3 +143,29 @@ test "a drag lets go of a die that's reshaped under it" {
   tab.pointer_up()
   expect tab.is_disabled("Cubes again")
 }
+
+fn odds(tab: BrowserTab, die: Str) -> List<Int> {
+  tab.texts(css(".seat.{die} .odds span")).map(text => text.replace("%", "").to_int() else -1)
+}
+
+test "patting a number flatter makes it come up more, on that die alone" {
+  tab = open_tab("/")
+  expect tab.texts(css(".odds b")) == ["2", "4", "9", "1", "6", "8", "3", "5", "7"]
+  for _ in 0..5 { tab.click("Pat Honey's 6s flatter") }
+  wait(1s)
+  expect odds(tab, "honey")[1] > 60 and 99 <= odds(tab, "honey").sum() <= 101
+  expect (odds(tab, "coral") + odds(tab, "sky")).all(share => 28 <= share <= 39)
+}
+
+test "cocked throws are reported, and are left out of the odds and the arrows" {
+  tab = open_tab("/")
+  expect tab.texts(css(".seat.sky h3")) == ["Sky"]
+  tab.click("Thumb")
+  drag(tab, "Sky", top, 10.0, -50.0)
+  drag(tab, "Sky", (115.0, 165.0), 20.0, -12.0)
+  wait_for_the_copies(tab)
+  heading = tab.texts(css(".seat.sky h3"))[0]
+  cocked = heading.replace("Sky · ", "").replace("% cocked", "").to_float() else panic("nothing is said to be cocked")
+  expect cocked > 10.0 and 99 <= odds(tab, "sky").sum() <= 101
+  expect F64(bouts(tab)[1]).is_near(40.0 * (100.0 - cocked), 30.0) and bouts(tab)[0] > 3950
+}

@@ -4,6 +4,7 @@ import ../rules/standing { Standing, bouts_wanted, fewest_bouts, is_complete, st
 import ./arrow { Arrow, Score }
 import ./bench { Bench }
 import ./handling { Tool }
+import ./odds { Odds }
 import ./session
 
 live copies = session.game.copies
@@ -14,7 +15,10 @@ pub view Circle(tool: Tool) {
       for die in Die.all { <Arrow die={die} duel={@copies.duel_of(die)}/> }
     </svg>
     for die in Die.all {
-      <div class="seat {die.name}"><Bench die={die} tool={tool}/></div>
+      <div class="seat {die.name}">
+        <Bench die={die} tool={tool}/>
+        <Odds die={die} landings={@copies.landings_of(die)}/>
+      </div>
       <Score die={die} duel={@copies.duel_of(die)}/>
     }
     <Verdict/>

@@ -21,6 +21,8 @@ pub view Tools(edit tool: Tool) {
         <Icon name={icons.box}/>"Cubes again"
       </button>
     </div>
-    <p class="muted">"{@tool.hint} Drag beside a die to turn it."</p>
+    <p class="muted">
+      "{@tool.hint} Drag beside a die to turn it, or press a number to pat it flatter."
+    </p>
   </div>
 }

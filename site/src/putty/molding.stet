@@ -1,5 +1,5 @@
 // The ways that putty gives. Each one proposes new points, and `Shape` decides whether they'll do.
-import ../rules/dice { Face }
+import ../rules/dice { Axis, Face }
 import ./mesh { Vector }
 import ./shape { Shape, thinnest }
 
@@ -42,6 +42,12 @@ pub fn pinched(shape: Shape, face: Face, grip: Vector, depth: F64) -> Shape {
     bulge = 1.0 + 0.1 * squash * (1.0 - (level / height).powi(2))
     (point - axis * level) * bulge + axis * (level * (1.0 - squash))
   }))
+}
+
+// Flattens a pair of faces just a little.
+pub fn patted(shape: Shape, axis: Axis) -> Shape {
+  face = Face.all[2 * axis]
+  pinched(shape, face, Vector.zero(), 0.05 * shape.reach(pinch_axis(shape, face)))
 }
 
 // Drags the putty at `spot` along `push`, which leaves a dent if that's inward and a lump if not.
