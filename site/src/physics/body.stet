@@ -93,6 +93,10 @@ pub fn Body.touching(self, solid: Solid, plane: Plane) -> Contact? {
 // What a contact does to a die in one tick.
 pub data Shove { point: Vector, force: Vector, torque: Vector }
 
+pub fn Shove.times(self, factor: F64) -> Shove {
+  Shove { point: @point, force: @force * factor, torque: @torque * factor }
+}
+
 // `velocity` and `spin` are the die's at the contact, relative to what it touches.
 pub fn Contact.shove(self, velocity: Vector, spin: Vector) -> Shove {
   parting = velocity.dot(@normal)
@@ -130,6 +134,13 @@ pub fn Body.fall(edit self, solid: Solid) {
   @turn = Turn.from_rotation_vector(spin * tick).times(@turn).normalize() else @turn
   is_slow = @velocity.length() < still_speed and spin.length() < still_speed
   @stillness = if is_slow { @stillness + tick } else { 0.0 }
+}
+
+// Holds the die to a gentle pace, in every direction but down.
+pub fn Body.calm(edit self) {
+  sideways = at_most(vec3(@velocity.x, @velocity.y, 0.0), 6.0)
+  @velocity = vec3(sideways.x, sideways.y, min(@velocity.z, 5.0))
+  @angular_momentum = at_most(@angular_momentum, 3.0)
 }
 
 pub fn Body.is_still(self) -> Bool { @stillness >= settling_time }

@@ -27,6 +27,13 @@ pub fn Solid.of(shape: Shape) -> Solid {
   }
 }
 
+// How far the feet extend along a unit vector.
+pub fn Solid.reach(self, direction: Vector) -> F64 {
+  var furthest = 0.0
+  for foot in @feet { furthest = max(furthest, foot.dot(direction)) }
+  furthest
+}
+
 // The matrix that takes v to a times b·v.
 pub fn outer(a: Vector, b: Vector) -> Matrix { Matrix { x: a * b.x, y: a * b.y, z: a * b.z } }
 

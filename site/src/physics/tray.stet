@@ -1,0 +1,174 @@
+// The tray that the player throws the dice in.
+import random { Rng }
+import vectors { vec3 }
+import ../putty/mesh { Vector }
+import ../putty/shape { Shape }
+import ../rules/dice { Die }
+import ../rules/tally { Round }
+import ./body { Body, Turn, at_most, floor, longest_throw, random_vector, tick }
+import ./hand { Hand }
+import ./piece { Piece }
+import ./solid { Plane }
+
+pub const half_width = 7.0
+pub const half_depth = 5.4
+
+// The walls go up forever, though only a low rim is drawn, so no die can be lost.
+const sides = [
+  floor,
+  Plane { normal: vec3(1.0, 0.0, 0.0), offset: -half_width },
+  Plane { normal: vec3(-1.0, 0.0, 0.0), offset: -half_width },
+  Plane { normal: vec3(0.0, 1.0, 0.0), offset: -half_depth },
+  Plane { normal: vec3(0.0, -1.0, 0.0), offset: -half_depth },
+]
+
+const fastest_fling = 52.0
+
+// Dice are `shifting` when they're moving but weren't thrown, so how they land doesn't count.
+pub type Phase = resting | held(Hand) | thrown | shifting
+
+// `direction` is in the die's own frame, and points at what it hit.
+pub data Knock { die: Die, direction: Vector, speed: F64 }
+
+// How deep a dent this leaves, if it's hard enough to leave one.
+pub fn Knock.dent(self) -> F64? {
+  if @speed > 28.0 { min(@speed * 0.007, 0.32) } else { none }
+}
+
+pub type Event = knock(Knock) | settled(Round)
+
+pub type Tray {
+  pub readonly pieces: List<Piece>,
+  pub readonly phase: Phase,
+  // The time since the dice were last let go or disturbed.
+  seconds: F64 = 0.0,
+}
+
+// The dice start a little above the felt, and drop onto it.
+pub fn Tray.new(shapes: [Frozen<Shape>]) -> Tray {
+  pieces = List.filled_by(shapes.size, at => {
+    place = F64(at) - 1.0
+    position = vec3(4.0 * place, 1.0 - 2.0 * place.abs(), 3.0 + 0.5 * place)
+    turn = Turn.from_rotation_vector(vec3(0.0, 0.0, 0.15 - 0.4 * place))
+    Piece(shapes[at].value, Body { position, turn })
+  })
+
+  Tray { pieces, phase: :shifting }
+}
+
+pub fn Tray.is_moving(self) -> Bool {
+  @phase != :resting or @pieces.any(piece => not piece.jiggle.is_over())
+}
+
+// Scoops up the dice, or moves the hand that has them. A throw that was under way is abandoned.
+pub fn Tray.hold_at(edit self, place: Vector) {
+  @phase = :held(if @phase is :held(hand) { Hand { ..hand, place } } else { Hand(place) })
+}
+
+// Lets go of the dice at the hand's own speed, if they're held.
+pub fn Tray.release(edit self, edit rng: Rng) {
+  if @phase is :held(hand) { @fling(hand.velocity(), edit rng) }
+}
+
+// The dice always get a hop and a spin, so that they can't be placed on a chosen face.
+pub fn Tray.fling(edit self, velocity: Vector, edit rng: Rng) {
+  for edit piece in @pieces {
+    scatter = random_vector(edit rng).normalize_or_zero() * 2.5
+    piece.body.velocity = at_most(velocity, fastest_fling) + scatter + vec3(0.0, 0.0, 6.0)
+    piece.body.angular_momentum =
+      random_vector(edit rng).normalize_or_zero() * (6.0 + 5.0 * rng.float())
+  }
+
+  @start(:thrown)
+}
+
+// Lets the dice come to rest without counting how they land.
+pub fn Tray.drop(edit self) { @start(:shifting) }
+
+fn Tray.start(edit self, phase: Phase) {
+  (@phase, @seconds) = (phase, 0.0)
+  for edit piece in @pieces { piece.body.stillness = 0.0 }
+}
+
+// Gives a die the shape that a knock has left it in, and lets its throw go on.
+pub fn Tray.dent(edit self, die: Die, shape: Shape) {
+  edit piece = @pieces[Int(die)]
+  piece = Piece { ..Piece(shape, piece.body), jiggle: piece.jiggle, last_bump: piece.last_bump }
+}
+
+// Gives a die a shape that was molded by hand, which spoils a throw that's under way.
+pub fn Tray.remold(edit self, die: Die, shape: Shape) {
+  @dent(die, shape)
+  if @phase is not :held(_) { @drop() }
+}
+
+// Moves on by one tick, and adds what happened to `events`.
+pub fn Tray.advance(edit self, edit events: List<Event>) {
+  for edit piece in @pieces {
+    piece.jiggle.advance(tick)
+    piece.last_bump *= 0.97
+  }
+
+  if @phase == :resting { return }
+  for die in Die.all {
+    for plane in sides { @bounce(die, plane, edit events) }
+    for other in [die.next(), die.previous()] { @collide(die, other, edit events) }
+  }
+
+  @move_pieces()
+  @seconds += tick
+  is_over = @seconds >= longest_throw or @pieces.all(piece => piece.body.is_still())
+  if is_over and @phase is not :held(_) {
+    if @phase == :thrown { events.push(:settled(@round())) }
+    @phase = :resting
+  }
+}
+
+fn Tray.move_pieces(edit self) {
+  if edit @phase is :held(hand) { hand.advance() }
+  for at, edit piece in @pieces {
+    if @phase is :held(hand) { hand.carry(edit piece.body, at) }
+
+    // A die that's reshaped into its neighbor would otherwise shoot across the tray.
+    if @phase == :shifting { piece.body.calm() }
+    piece.body.fall(piece.solid)
+  }
+}
+
+fn Tray.bounce(edit self, die: Die, plane: Plane, edit events: List<Event>) {
+  edit piece = @pieces[Int(die)]
+  contact = piece.body.touching(piece.solid, plane) else return
+  speed = -piece.body.velocity.dot(contact.normal)
+  piece.body.rebound(piece.solid, contact)
+  @feel(die, contact.normal, speed, edit events)
+}
+
+// Each pair comes here both ways round, and gets part of its push from each.
+fn Tray.collide(edit self, die: Die, other: Die, edit events: List<Event>) {
+  (ours, theirs) = (@pieces[Int(die)], @pieces[Int(other)])
+  contact = ours.touching(theirs) else return
+  speed = (theirs.body.velocity - ours.body.velocity).dot(contact.normal)
+  shove = contact.shove(
+    ours.body.velocity_at(ours.solid, contact.point)
+      - theirs.body.velocity_at(theirs.solid, contact.point),
+    ours.body.spin(ours.solid) - theirs.body.spin(theirs.solid),
+  )
+
+  @pieces[Int(die)].body.receive(shove.times(0.4))
+  @pieces[Int(other)].body.receive(shove.times(-0.4))
+  @feel(die, contact.normal, speed, edit events)
+  @feel(other, -contact.normal, speed, edit events)
+}
+
+fn Tray.feel(edit self, die: Die, normal: Vector, speed: F64, edit events: List<Event>) {
+  edit piece = @pieces[Int(die)]
+  if piece.feel(normal, speed) and @phase == :thrown {
+    events.push(:knock(Knock { die, direction: piece.body.turn.inverse().rotate(-normal), speed }))
+  }
+}
+
+fn Tray.round(self) -> Round {
+  var round = Round { landings: [none, none, none] }
+  for at, piece in @pieces { round.landings[at] = piece.body.landing(piece.solid) }
+  round
+}

@@ -1,0 +1,125 @@
+import ../putty/molding { knocked, pinched, thumbed }
+import ../rules/dice { Face }
+
+const up = vec3(0.0, 0.0, 1.0)
+
+fn tray_of(shape: Shape) -> Tray {
+  frozen = Frozen.of(shape)
+  Tray([frozen, frozen, frozen])
+}
+
+fn Tray.run(edit self, seconds: F64) -> List<Event> {
+  var events = List<Event>()
+  for _ in 0..(seconds / tick).to_int_clamped() { @advance(edit events) }
+  events
+}
+
+fn Tray.throw_at(edit self, speed: F64, seed: Int) -> List<Event> {
+  var rng = random.new(seed)
+  @hold_at(vec3(-4.0, -1.0, 3.0))
+  _ = @run(0.4)
+  @fling(vec3(speed, 0.3 * speed, 0.0), edit rng)
+  @run(longest_throw + 0.1)
+}
+
+fn rounds_in(events: [Event]) -> List<Round> {
+  events.filter_map(event => if event is :settled(round) { round } else { none })
+}
+
+fn dents_in(events: [Event]) -> Int {
+  events.count(event => event is :knock(knock) and knock.dent() is not none)
+}
+
+test "a gentle throw settles once, leaves no dent, and reads the face that's down" {
+  seed = each(0..10)
+  var tray = tray_of(Shape.cube())
+  events = tray.throw_at(17.0, seed)
+  [round] = rounds_in(events) else panic("a throw settles once")
+  expect dents_in(events) == 0 and not tray.is_moving()
+  for at, piece in tray.pieces {
+    if round.landings[at] is some(:on(face)) {
+      expect piece.body.turn.rotate(piece.solid.face_normals[Int(face)]).z < -0.93
+    }
+  }
+}
+
+test "a hard throw leaves dents" {
+  seed = each(0..5)
+  var tray = tray_of(Shape.cube())
+  expect dents_in(tray.throw_at(50.0, seed)) >= 1
+}
+
+test "a knock points at the side of the die that hit the wall" {
+  var tray = tray_of(Shape.cube())
+  _ = tray.run(2.0)
+  tray.pieces[2].body.turn = Turn.from_rotation_vector(up * 90.0.to_radians())
+  tray.pieces[2].body.velocity.x = 45.0
+  tray.start(:thrown)
+  [:knock(knock), ..] = tray.run(0.1) else panic("it hits the wall")
+  expect knock.die == :sky and knock.direction.y < -0.9
+}
+
+test "dice of any shape stay in the tray, and end up apart" {
+  seed = each(0..12)
+  var rng = random.new(seed), shape = Shape.cube()
+  for _ in 0..3 {
+    spot = shape.points[rng.below(shape.points.size)]
+    shape = pinched(shape, Face.all[rng.below(6)], spot, rng.normal())
+    shape =
+      thumbed(shape, shape.points[rng.below(shape.points.size)], random_vector(edit rng) * 0.5)
+  }
+
+  var tray = tray_of(shape)
+  expect rounds_in(tray.throw_at(1000.0, seed)).size == 1
+  for at, piece in tray.pieces {
+    for plane in sides {
+      expect (piece.body.touching(piece.solid, plane)?.depth else 0.0) < 0.1
+    }
+
+    expect (piece.touching(tray.pieces[(at + 1) % 3])?.depth else 0.0) < 0.15
+  }
+}
+
+test "a die that ends up on top of another is cocked" {
+  var tray = tray_of(pinched(Shape.cube(), :top, up, 0.6))
+  tray.pieces[0].body.position = tray.pieces[1].body.position + up * 1.5
+  tray.start(:thrown)
+  expect rounds_in(tray.run(5.0)) == [Round { landings: [:cocked, :on(:bottom), :on(:bottom)] }]
+}
+
+test "a throw doesn't count if it's scooped up, dropped or remolded before it settles" {
+  how = each(0..3)
+  var tray = tray_of(Shape.cube()), rng = random.new(1)
+  tray.fling(vec3(10.0, 0.0, 0.0), edit rng)
+  _ = tray.run(0.2)
+  match how {
+    0 => tray.hold_at(up * 3.0)
+    1 => tray.drop()
+    else => tray.remold(:honey, knocked(Shape.cube(), up, 0.2))
+  }
+
+  expect tray.run(longest_throw + 1.0).is_empty()
+}
+
+test "dice leave the hand the way that it was moving, and hardly move if it had stopped" {
+  var tray = tray_of(Shape.cube()), rng = random.new(1)
+  for step in 0..20 {
+    tray.hold_at(vec3(0.3 * F64(step) - 3.0, 0.0, 3.0))
+    _ = tray.run(4.5 * tick)
+  }
+
+  var paused = copy tray
+  tray.release(edit rng)
+  expect tray.pieces.all(piece => 7.0 < piece.body.velocity.x < 15.0)
+  _ = paused.run(0.4)
+  paused.release(edit rng)
+  expect paused.pieces.all(piece => piece.body.velocity.x.abs() < 3.0)
+}
+
+test "a die jiggles when it lands, and then stops" {
+  var tray = tray_of(Shape.cube())
+  _ = tray.run(0.28)
+  expect tray.pieces[0].jiggle.bend(up).z < 0.9
+  _ = tray.run(3.0)
+  expect tray.pieces[0].jiggle.bend(up) == up and not tray.is_moving()
+}
