@@ -17,14 +17,15 @@ html, body { background: var(--paper) }
 
 main {
   display: grid;
-  grid-template-columns: minmax(0, 11fr) minmax(0, 9fr);
+  grid-template-columns: minmax(0, 1fr) minmax(0, 1fr);
   gap: 0.5rem 2.5rem;
   max-width: 80rem;
   margin: 0 auto;
   padding: 1.25rem 2rem 2rem;
 }
 
-main > header { grid-column: 1 / -1 }
+main > header { grid-column: 1 / -1; display: flex; flex-wrap: wrap; align-items: baseline; gap: 0 1.25rem; margin-bottom: 0.5rem }
+main > header > * { margin: 0 }
 h1 { font-size: 2rem; font-weight: 800; letter-spacing: -0.02em }
 main > header p { color: var(--muted-foreground) }
 
@@ -132,3 +133,33 @@ main > header p { color: var(--muted-foreground) }
 .odds button:hover { box-shadow: inset 0 0 0 2px var(--putty) }
 .odds button:active { scale: 1.04 0.92 }
 .odds b { font-size: 1.25em; font-weight: 800 }
+
+.tray { position: relative }
+.tray canvas { display: block; width: 100%; touch-action: none; cursor: grab }
+.tray.held canvas { cursor: grabbing }
+
+.tag {
+  position: absolute;
+  min-width: 1.7em;
+  padding: 0.1em 0.45em;
+  border-radius: 1em;
+  background: #fffaf0;
+  box-shadow: 0 0 0 2px var(--putty), 0 2px 6px rgb(0 0 0 / 0.4);
+  color: #33222a;
+  font: 800 1.05rem / 1.45 var(--font-heading);
+  text-align: center;
+  translate: -50% -50%;
+  pointer-events: none;
+  animation: pop 0.3s cubic-bezier(0.3, 1.8, 0.6, 1);
+}
+
+.tag.cocked { font-size: 0.8rem }
+
+@keyframes pop { from { scale: 0 } }
+
+.results { text-align: center; font-variant-numeric: tabular-nums }
+.results h2 { margin: 0 0 0.25rem; color: var(--muted-foreground); font-size: 0.75rem; letter-spacing: 0.06em; text-transform: uppercase }
+.results ul { display: grid; grid-template-columns: repeat(3, 1fr); margin: 0; padding: 0; list-style: none }
+.results li { display: grid; margin: 0 }
+.results b { color: var(--putty-text) }
+.results small, .results p { min-height: 1.5em; margin: 0; color: var(--muted-foreground) }

@@ -1,6 +1,7 @@
 import site
 import ./page/circle { Circle }
 import ./page/handling { Tool }
+import ./page/table { Table }
 import ./page/tools { Tools }
 
 const config = site.Config {
@@ -22,5 +23,6 @@ view Page() {
       <Tools tool={edit @tool}/>
       <Circle tool={@tool}/>
     </section>
+    <section class="throwing" aria-label="The tray"><Table/></section>
   </main>
 }

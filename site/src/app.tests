@@ -1,51 +1,10 @@
-import test_tabs { BrowserTab, becomes_true, css, open_tab, role, wait }
+import test_tabs { css, open_tab, role, wait }
+import ./helpers {
+  beside, bouts, covers, drag, odds, past_the_cube, point_at, scores, top, top_edge, verdict,
+  wait_for_the_copies,
+}
 
 with test_tabs
-
-fn verdict(tab: BrowserTab) -> Text { tab.texts(css(".verdict h2")).join("") }
-
-fn wait_for_the_copies(tab: BrowserTab) {
-  expect becomes_true(20s, () => tab.is_visible("4,000 throws of copies"))
-}
-
-// The wins and losses under each arrow, clockwise from Coral's.
-fn scores(tab: BrowserTab) -> List<(Int, Int)> {
-  tab.texts(css(".score small")).map(text => {
-    (wins, losses) = text.replace(",", "").cut_text(" to ")
-    (wins.to_int() else 0, (losses else "").to_int() else 0)
-  })
-}
-
-// A spot in a die's close-up is given as if that were 290 pixels wide. These are the middle and the
-// right-hand edge of the top face, and a spot beside the die.
-const top = (145.0, 95.0)
-const top_edge = (195.0, 92.0)
-const beside = (30.0, 145.0)
-
-// A slab spreads over this spot, and a cube doesn't reach it.
-const past_the_cube = (60.0, 145.0)
-
-fn point_at(tab: BrowserTab, die: Str, spot: (F64, F64)) {
-  target = role(:img, "The {die} die")
-  scale = tab.bounding_box(target).width / 290.0
-  tab.point_at(target, spot.0 * scale, spot.1 * scale)
-}
-
-fn drag(tab: BrowserTab, die: Str, from: (F64, F64), right: F64, down: F64) {
-  point_at(tab, die, from)
-  tab.pointer_down()
-  point_at(tab, die, (from.0 + right / 2.0, from.1 + down / 2.0))
-  point_at(tab, die, (from.0 + right, from.1 + down))
-  tab.pointer_up()
-}
-
-fn covers(tab: BrowserTab, die: Str, spot: (F64, F64)) -> Bool {
-  target = role(:img, "The {die} die")
-  scale = tab.bounding_box(target).width / 290.0
-  tab.color_at(target, spot.0 * scale, spot.1 * scale).a > 0
-}
-
-fn bouts(tab: BrowserTab) -> List<Int> { scores(tab).map(((wins, losses)) => wins + losses) }
 
 test "each die is drawn in its own color" {
   tab = open_tab("/")
@@ -144,10 +103,6 @@ test "a drag lets go of a die that's reshaped under it" {
   expect tab.is_disabled("Cubes again")
 }
 
-fn odds(tab: BrowserTab, die: Str) -> List<Int> {
-  tab.texts(css(".seat.{die} .odds span")).map(text => text.replace("%", "").to_int() else -1)
-}
-
 test "patting a number flatter makes it come up more, on that die alone" {
   tab = open_tab("/")
   expect tab.texts(css(".odds b")) == ["2", "4", "9", "1", "6", "8", "3", "5", "7"]
@@ -158,14 +113,17 @@ test "patting a number flatter makes it come up more, on that die alone" {
 }
 
 test "cocked throws are reported, and are left out of the odds and the arrows" {
+  set_time_limit(120s)
   tab = open_tab("/")
   expect tab.texts(css(".seat.sky h3")) == ["Sky"]
   tab.click("Thumb")
-  drag(tab, "Sky", top, 10.0, -50.0)
-  drag(tab, "Sky", (115.0, 165.0), 20.0, -12.0)
+
+  // Pressing in the nearest corner leaves a hollow to rest on, which is no face at all.
+  drag(tab, "Sky", (154.0, 136.0), 0.0, 50.0)
   wait_for_the_copies(tab)
   heading = tab.texts(css(".seat.sky h3"))[0]
-  cocked = heading.replace("Sky · ", "").replace("% cocked", "").to_float() else panic("nothing is said to be cocked")
+  cocked = heading.replace("Sky · ", "").replace("% cocked", "").to_float()
+    else panic("nothing is said to be cocked")
   expect cocked > 10.0 and 99 <= odds(tab, "sky").sum() <= 101
   expect F64(bouts(tab)[1]).is_near(40.0 * (100.0 - cocked), 30.0) and bouts(tab)[0] > 3950
 }

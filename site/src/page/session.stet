@@ -5,7 +5,7 @@ import ../physics/copies { throw_rounds }
 import ../physics/solid { Solid }
 import ../putty/shape { Shape }
 import ../rules/dice { Die }
-import ../rules/game { Game }
+import ../rules/game { Editions, Game }
 import ../rules/standing { is_complete }
 import ../rules/tally { Round }
 
@@ -42,6 +42,8 @@ pub fn start_over() {
 fn restore(shapes: [Frozen<Shape>; 3]) {
   for die in Die.all { _ = reshape(die, shapes[Int(die)].value, begins_step: false) }
 }
+
+pub fn record_throw(editions: Editions, round: Round) { @game.record(:player, editions, round) }
 
 task throw_copies {
   run while not is_complete(@game.copies)

@@ -1,4 +1,4 @@
-// Puts dice and their shadows on a canvas.
+// Puts dice and outlines on a canvas.
 import browser
 import ../putty/mesh { Vector }
 import ../rules/dice { Die }
@@ -18,4 +18,14 @@ pub fn draw_die(pen: Pen, die: Die, points: [Vector], camera: Camera) {
   pixels = ImageData(Uint8ClampedArray(sprite.pixels), sprite.width, sprite.height)
   scratch_pen.put_image_data(pixels, 0, 0)
   pen.draw_image(scratch, sprite.left, sprite.top)
+}
+
+// Adds a closed shape in the world to the pen's path.
+pub fn trace_outline(pen: Pen, points: [Vector], camera: Camera) {
+  for at, point in points {
+    spot = camera.project(point)
+    if at == 0 { pen.move_to(spot.x, spot.y) } else { pen.line_to(spot.x, spot.y) }
+  }
+
+  pen.close_path()
 }

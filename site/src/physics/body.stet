@@ -13,13 +13,13 @@ pub type Turn = space.Quat<F64>
 pub const tick = 1.0 / 240.0
 
 // A die that hasn't stopped after this many seconds is cocked.
-pub const longest_throw = 8.0
+pub const longest_throw = 6.0
 
 pub const floor = Plane { normal: vec3(0.0, 0.0, 1.0), offset: 0.0 }
 
 const gravity = 70.0
-const stiffness = 4200.0
-const damping = 20.0
+const stiffness = 2600.0
+const damping = 16.0
 const friction = 0.6
 
 // The drag on a contact that's barely slipping. Much more than this would be unstable.
@@ -40,12 +40,15 @@ pub data Body {
 
 // A patch where a die is pressed into something. `point` is its middle, `normal` is the way that
 // the die is pushed, and `spread` is the mean square distance of the patch from its middle.
-pub data Contact { point: Vector, normal: Vector, depth: F64, spread: F64 }
+// `firmness` is 1 for a single point, and grows slowly with their number.
+pub data Contact { point: Vector, normal: Vector, depth: F64, spread: F64, firmness: F64 }
 
-// Gathers the points that have sunk into something. The deeper ones count for more.
+// Gathers the points that have sunk into something. Together they act as one spring, whose length
+// is the fourth root of the sum of their depths' fourth powers. Weighting each by its depth cubed
+// is what makes that spring give back no more energy than it took, or stacked dice would hum.
 pub type Patch {
-  weight: F64 = 0.0,
-  deepest: F64 = 0.0,
+  cubes: F64 = 0.0,
+  fourths: F64 = 0.0,
   points: Vector = Vector.zero(),
   squares: F64 = 0.0,
 }
@@ -53,18 +56,24 @@ pub type Patch {
 pub fn Patch.new() -> Patch { Patch {} }
 
 pub fn Patch.add(edit self, point: Vector, depth: F64) {
-  @weight += depth
-  @deepest = max(@deepest, depth)
-  @points += point * depth
-  @squares += point.length_squared() * depth
+  weight = depth * depth * depth
+  @cubes += weight
+  @fourths += weight * depth
+  @points += point * weight
+  @squares += point.length_squared() * weight
 }
 
 // The points were measured in `body`'s own frame, and `normal` is in the world's.
 pub fn Patch.contact(self, body: Body, normal: Vector) -> Contact? {
-  if @weight == 0.0 { return none }
-  middle = @points / @weight
-  spread = max(0.0, @squares / @weight - middle.length_squared())
-  Contact { point: body.to_world(middle), normal, depth: @deepest, spread }
+  if @fourths == 0.0 { return none }
+  (middle, depth) = (@points / @cubes, @fourths.sqrt().sqrt())
+  Contact {
+    point: body.to_world(middle),
+    normal,
+    depth,
+    spread: max(0.0, @squares / @cubes - middle.length_squared()),
+    firmness: @cubes * depth / @fourths,
+  }
 }
 
 pub fn Body.to_world(self, point: Vector) -> Vector { @position + @turn.rotate(point) }
@@ -100,7 +109,7 @@ pub fn Shove.times(self, factor: F64) -> Shove {
 // `velocity` and `spin` are the die's at the contact, relative to what it touches.
 pub fn Contact.shove(self, velocity: Vector, spin: Vector) -> Shove {
   parting = velocity.dot(@normal)
-  load = max(0.0, stiffness * @depth - damping * parting)
+  load = @firmness * max(0.0, stiffness * @depth - damping * parting)
   slip = velocity - @normal * parting
 
   // A wide patch resists rocking and twisting, and even a small one resists rolling, as putty does.

@@ -20,11 +20,13 @@ pub fn Hand.advance(edit self) { @trail = @trail.mix(@place, trail_rate * tick) 
 // The dice leave a little slower than the hand, so that it takes a real flick to dent them.
 pub fn Hand.velocity(self) -> Vector { (@place - @trail) * (0.7 * trail_rate) }
 
-// Draws a die toward its seat in the hand, where it tumbles slowly.
-pub fn Hand.carry(self, edit body: Body, seat: Int) {
+// Draws a die toward its seat in the hand, where it tumbles slowly. `room` limits how far the seats
+// follow the hand from the origin.
+pub fn Hand.carry(self, edit body: Body, seat: Int, room: Vector) {
   angle = tau * (0.25 - F64(seat) / 3.0)
   outward = vec3(angle.cos(), angle.sin(), 0.0)
-  wanted = at_most((@place + outward * 1.9 - body.position) * (carry_rate / 2.0), 45.0)
+  goal = @place.max(-room).min(room) + outward * 1.9
+  wanted = at_most((goal - body.position) * (carry_rate / 2.0), 45.0)
   body.velocity = body.velocity.mix(wanted, 2.0 * carry_rate * tick)
   body.angular_momentum = body.angular_momentum.mix(outward * 1.5 + 0.6, 6.0 * tick)
 }

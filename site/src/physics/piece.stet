@@ -21,7 +21,8 @@ pub data Piece {
 pub fn Piece.new(shape: Shape, body: Body) -> Piece {
   solid = Solid.of(shape)
   normals = normals_of(shape.points)
-  wrapping = mesh.feet.map(point => Plane { normal: normals[point], offset: solid.reach(normals[point]) })
+  wrapping =
+    mesh.feet.map(point => Plane { normal: normals[point], offset: solid.reach(normals[point]) })
   Piece { body, solid, wrapping }
 }
 
@@ -45,7 +46,7 @@ pub fn Piece.touching(self, other: Piece) -> Contact? {
     point = to_other.rotate(@body.to_world(foot) - other.body.position)
     exit = other.nearest_exit(point) else continue
     patch.add(foot, exit.depth_of(point))
-    way_out += exit.normal * exit.depth_of(point)
+    way_out += exit.normal * exit.depth_of(point).powi(3)
   }
 
   patch.contact(@body, other.body.turn.rotate(try way_out.normalize()))

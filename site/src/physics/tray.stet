@@ -22,7 +22,13 @@ const sides = [
   Plane { normal: vec3(0.0, -1.0, 0.0), offset: -half_depth },
 ]
 
+// A toss is too gentle to dent a die, and a hurl is hard enough.
+pub const toss_speed = 13.0
+pub const hurl_speed = 48.0
 const fastest_fling = 52.0
+
+// The hand carries the dice no further than this from the middle, so that they clear the walls.
+const room = vec3(half_width - 3.0, half_depth - 3.0, 100.0)
 
 // Dice are `shifting` when they're moving but weren't thrown, so how they land doesn't count.
 pub type Phase = resting | held(Hand) | thrown | shifting
@@ -32,7 +38,7 @@ pub data Knock { die: Die, direction: Vector, speed: F64 }
 
 // How deep a dent this leaves, if it's hard enough to leave one.
 pub fn Knock.dent(self) -> F64? {
-  if @speed > 28.0 { min(@speed * 0.007, 0.32) } else { none }
+  if @speed > 28.0 { min(@speed * 0.011, 0.5) } else { none }
 }
 
 pub type Event = knock(Knock) | settled(Round)
@@ -62,7 +68,8 @@ pub fn Tray.is_moving(self) -> Bool {
 
 // Scoops up the dice, or moves the hand that has them. A throw that was under way is abandoned.
 pub fn Tray.hold_at(edit self, place: Vector) {
-  @phase = :held(if @phase is :held(hand) { Hand { ..hand, place } } else { Hand(place) })
+  hand = if @phase is :held(holding) { Hand { ..holding, place } } else { Hand(place) }
+  @phase = :held(hand)
 }
 
 // Lets go of the dice at the hand's own speed, if they're held.
@@ -72,8 +79,11 @@ pub fn Tray.release(edit self, edit rng: Rng) {
 
 // The dice always get a hop and a spin, so that they can't be placed on a chosen face.
 pub fn Tray.fling(edit self, velocity: Vector, edit rng: Rng) {
+  middle = (@pieces[0].body.position + @pieces[1].body.position + @pieces[2].body.position) / 3.0
   for edit piece in @pieces {
-    scatter = random_vector(edit rng).normalize_or_zero() * 2.5
+    // They fan out, so that flat ones don't all land in a heap.
+    away = (piece.body.position - middle).normalize_or_zero()
+    scatter = away * 3.0 + random_vector(edit rng).normalize_or_zero() * 1.5
     piece.body.velocity = at_most(velocity, fastest_fling) + scatter + vec3(0.0, 0.0, 6.0)
     piece.body.angular_momentum =
       random_vector(edit rng).normalize_or_zero() * (6.0 + 5.0 * rng.float())
@@ -127,7 +137,7 @@ pub fn Tray.advance(edit self, edit events: List<Event>) {
 fn Tray.move_pieces(edit self) {
   if edit @phase is :held(hand) { hand.advance() }
   for at, edit piece in @pieces {
-    if @phase is :held(hand) { hand.carry(edit piece.body, at) }
+    if @phase is :held(hand) { hand.carry(edit piece.body, at, room) }
 
     // A die that's reshaped into its neighbor would otherwise shoot across the tray.
     if @phase == :shifting { piece.body.calm() }

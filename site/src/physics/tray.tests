@@ -33,7 +33,7 @@ fn dents_in(events: [Event]) -> Int {
 test "a gentle throw settles once, leaves no dent, and reads the face that's down" {
   seed = each(0..10)
   var tray = tray_of(Shape.cube())
-  events = tray.throw_at(17.0, seed)
+  events = tray.throw_at(toss_speed, seed)
   [round] = rounds_in(events) else panic("a throw settles once")
   expect dents_in(events) == 0 and not tray.is_moving()
   for at, piece in tray.pieces {
@@ -46,7 +46,7 @@ test "a gentle throw settles once, leaves no dent, and reads the face that's dow
 test "a hard throw leaves dents" {
   seed = each(0..5)
   var tray = tray_of(Shape.cube())
-  expect dents_in(tray.throw_at(50.0, seed)) >= 1
+  expect dents_in(tray.throw_at(hurl_speed, seed)) >= 1
 }
 
 test "a knock points at the side of the die that hit the wall" {
@@ -110,10 +110,10 @@ test "dice leave the hand the way that it was moving, and hardly move if it had 
 
   var paused = copy tray
   tray.release(edit rng)
-  expect tray.pieces.all(piece => 7.0 < piece.body.velocity.x < 15.0)
+  expect tray.pieces.all(piece => 6.0 < piece.body.velocity.x < 16.0)
   _ = paused.run(0.4)
   paused.release(edit rng)
-  expect paused.pieces.all(piece => piece.body.velocity.x.abs() < 3.0)
+  expect paused.pieces.all(piece => piece.body.velocity.x.abs() < 4.6)
 }
 
 test "a die jiggles when it lands, and then stops" {

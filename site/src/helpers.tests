@@ -1,0 +1,51 @@
+// Steps and questions that the page's tests share.
+import test_tabs { BrowserTab, becomes_true, css, role }
+
+pub fn verdict(tab: BrowserTab) -> Text { tab.texts(css(".verdict h2")).join("") }
+
+pub fn wait_for_the_copies(tab: BrowserTab) {
+  expect becomes_true(20s, () => tab.is_visible("4,000 throws of copies"))
+}
+
+// The wins and losses under each arrow, clockwise from Coral's.
+pub fn scores(tab: BrowserTab) -> List<(Int, Int)> {
+  tab.texts(css(".score small")).map(text => {
+    (wins, losses) = text.replace(",", "").cut_text(" to ")
+    (wins.to_int() else 0, (losses else "").to_int() else 0)
+  })
+}
+
+// A spot in a die's close-up is given as if that were 290 pixels wide. These are the middle and the
+// right-hand edge of the top face, and a spot beside the die.
+pub const top = (145.0, 95.0)
+pub const top_edge = (195.0, 92.0)
+pub const beside = (30.0, 145.0)
+
+// A slab spreads over this spot, and a cube doesn't reach it.
+pub const past_the_cube = (60.0, 145.0)
+
+pub fn point_at(tab: BrowserTab, die: Str, spot: (F64, F64)) {
+  target = role(:img, "The {die} die")
+  scale = tab.bounding_box(target).width / 290.0
+  tab.point_at(target, spot.0 * scale, spot.1 * scale)
+}
+
+pub fn drag(tab: BrowserTab, die: Str, from: (F64, F64), right: F64, down: F64) {
+  point_at(tab, die, from)
+  tab.pointer_down()
+  point_at(tab, die, (from.0 + right / 2.0, from.1 + down / 2.0))
+  point_at(tab, die, (from.0 + right, from.1 + down))
+  tab.pointer_up()
+}
+
+pub fn covers(tab: BrowserTab, die: Str, spot: (F64, F64)) -> Bool {
+  target = role(:img, "The {die} die")
+  scale = tab.bounding_box(target).width / 290.0
+  tab.color_at(target, spot.0 * scale, spot.1 * scale).a > 0
+}
+
+pub fn bouts(tab: BrowserTab) -> List<Int> { scores(tab).map(((wins, losses)) => wins + losses) }
+
+pub fn odds(tab: BrowserTab, die: Str) -> List<Int> {
+  tab.texts(css(".seat.{die} .odds span")).map(text => text.replace("%", "").to_int() else -1)
+}

@@ -1,0 +1,47 @@
+// How the player's last throw came out, and how all their throws with these shapes have.
+import ../rules/dice { Die }
+import ../rules/tally { Round, winner }
+import ./session
+import ./throwing
+
+fn bout_in(round: Round, die: Die) -> Text {
+  (some(ours), some(theirs)) = (round.of(die), round.of(die.next())) else return ""
+  if winner(die, ours, theirs) is some(best) { "{best.label} wins" } else { "doesn't count" }
+}
+
+fn news_of_dents(dice: [Die]) -> Text {
+  match Die.all.filter(die => dice.has(die)) {
+    [] => ""
+    [one] => "{one.label} was dented, so its tallies start again."
+    [one, other] => "{one.label} and {other.label} were dented, so their tallies start again."
+    else => "All three were dented, so their tallies start again."
+  }
+}
+
+pub view Results() {
+  <div class="results" role="status">
+    <h2>"Your own throws"</h2>
+    <ul>
+      for die in Die.all {
+        duel = session.game.player.duel_of(die)
+        <li>
+          <span class="record">
+            <b class={die.name}>{die.label}</b>
+            " {duel.wins}–{duel.losses} "
+            <b class={die.next().name}>{die.next().label}</b>
+          </span>
+          <small>
+            if throwing.result is some(round) { {bout_in(round, die)} }
+          </small>
+        </li>
+      }
+    </ul>
+    <p class="news">
+      if throwing.was_spoiled {
+        "A die was reshaped in mid-throw, so that one didn't count."
+      } else {
+        {news_of_dents(throwing.dented)}
+      }
+    </p>
+  </div>
+}

@@ -1,0 +1,109 @@
+// The tray, where the player throws the dice.
+import browser
+import icons { Icon }
+import vectors { vec2 }
+import ../paint/canvas { Pen }
+import ../paint/scene { draw_scene, overview, scene_height, scene_width }
+import ../physics/body { floor }
+import ../physics/hand { hand_height }
+import ../physics/tray { hurl_speed, toss_speed }
+import ../putty/mesh { Vector }
+import ../rules/dice { Die }
+import ../rules/landing { Landing }
+import ./results { Results }
+import ./session
+import ./throwing
+
+// Where the hand is when the pointer is here.
+fn place_of(event: PointerEvent) -> Vector {
+  inside = vec2(event.x.clamp(0.0, event.width), event.y.clamp(0.0, event.height))
+  ray = overview.ray_through(inside * (scene_width / event.width))
+  distance = ray.intersect_plane(floor.normal * hand_height, floor.normal)
+    else panic("the camera looks down at the whole tray")
+  ray.at(distance)
+}
+
+pub view Table() {
+  var pen: Pen? = none
+
+  // The pointer that's holding the dice.
+  var holder: Int? = none
+
+  task animate {
+    run while @pen is not none and throwing.needs_frames
+
+    var last_frame = await Window.next_frame()
+    loop {
+      now = await Window.next_frame()
+
+      // A hidden tab gets no frames, so a long gap counts as a short one.
+      throwing.advance(min(now - last_frame, 50.0) / 1000.0)
+      last_frame = now
+      if @pen is some(ready) { draw_scene(ready, throwing.tray, session.game.shapes) }
+    }
+  }
+
+  fn grab(event: PointerEvent) {
+    if event.button != 0 or @holder is not none { return }
+    @holder = event.id
+    throwing.hold_at(place_of(event))
+  }
+
+  fn let_go(event: PointerEvent, is_thrown: Bool) {
+    if @holder != event.id { return }
+    @holder = none
+    if is_thrown { throwing.release() } else { throwing.drop() }
+  }
+
+  fn throw_at(speed: F64) {
+    @holder = none
+    throwing.throw_for_me(speed)
+  }
+
+  <div class="tools">
+    <div class="row">
+      <button class="primary" on.click={throw_at(toss_speed)}>
+        <Icon name={icons.dices}/>"Toss"
+      </button>
+      <button on.click={throw_at(hurl_speed)}><Icon name={icons.zap}/>"Hurl"</button>
+    </div>
+    <p class="muted">
+      "Or press on the tray to scoop up the dice, and fling them. Hard knocks leave dents."
+    </p>
+  </div>
+  <div class="tray" class.held={@holder is not none}>
+    <canvas
+      width={scene_width * 2.0}
+      height={scene_height * 2.0}
+      role="img"
+      aria-label="The tray"
+      on.mount={@pen = element.get_context("2d")}
+      on.pointerdown={grab(event)}
+      on.pointermove={if @holder == event.id { throwing.hold_at(place_of(event)) }}
+      on.pointerup={let_go(event, true)}
+      on.pointercancel={let_go(event, false)}
+    ></canvas>
+    for die in Die.all {
+      landing = throwing.result?.of(die) else continue
+      <Tag die={die} landing={landing} position={throwing.tray.pieces[Int(die)].body.position}/>
+    }
+  </div>
+  <Results/>
+}
+
+// Says how a die has landed, just above it.
+view Tag(die: Die, landing: Landing, position: Vector) {
+  live spot = overview.project(position)
+
+  <span
+    class="tag {die.name}"
+    class.cocked={landing == :cocked}
+    style.left="{100.0 * @spot.x / scene_width}%"
+    style.top="{100.0 * @spot.y / scene_height - 14.0}%"
+  >
+    match landing {
+      :on(face) => "{die.number_on(face)}"
+      :cocked => "cocked"
+    }
+  </span>
+}

@@ -1,0 +1,96 @@
+// The state of the tray, and what joins it to the game: dents go one way and new shapes the other.
+import random
+import vectors { vec3 }
+import ../physics/body { tick }
+import ../physics/hand { hand_height }
+import ../physics/tray { Event, Knock, Tray }
+import ../putty/mesh { Vector }
+import ../putty/molding { knocked }
+import ../rules/dice { Die }
+import ../rules/tally { Round }
+import ./session
+
+pub var tray = Tray(session.game.shapes)
+
+// The editions of the shapes that are in the tray.
+var editions = session.game.editions
+
+// How the last throw came out, for as long as its dice still lie as they fell.
+pub var result: Round? = none
+
+// The dice that the last throw dented.
+pub var dented: List<Die> = []
+
+// Whether the last throw was cut short by a die being molded.
+pub var was_spoiled = false
+
+var rng = random.new(Random.below(1 << 48))
+
+// Time that has passed, but that's too short for a tick.
+var spare_seconds = 0.0
+
+pub live needs_frames = @tray.is_moving() or @editions != session.game.editions
+
+pub fn hold_at(place: Vector) {
+  throw_for_me.stop()
+  scoop(place)
+}
+
+fn scoop(place: Vector) {
+  @tray.hold_at(place)
+  (@result, @dented, @was_spoiled) = (none, [], false)
+}
+
+pub fn release() { @tray.release(edit @rng) }
+
+pub fn drop() { @tray.drop() }
+
+// Gathers the dice at the left of the tray, and throws them across it.
+pub action throw_for_me(speed: F64) {
+  restart if running
+
+  scoop(vec3(-3.6, -1.0, hand_height))
+  await sleep(350ms)
+  @tray.fling(vec3(speed, speed * (0.4 * @rng.float() - 0.05), 0.0), edit @rng)
+}
+
+pub fn advance(seconds: F64) {
+  take_up_new_shapes()
+  @spare_seconds += seconds
+  while @spare_seconds >= tick {
+    @spare_seconds -= tick
+    var events = List<Event>()
+    @tray.advance(edit events)
+    for event in events {
+      match event {
+        :knock(knock) => suffer(knock)
+        :settled(round) => {
+          session.record_throw(@editions, round)
+          @result = round
+        }
+      }
+    }
+  }
+}
+
+fn take_up_new_shapes() {
+  for die in Die.all {
+    if @editions[Int(die)] == session.game.edition_of(die) { continue }
+    if @tray.phase == :thrown { @was_spoiled = true }
+    @tray.remold(die, session.game.shape_of(die).value)
+    (@result, @dented) = (none, [])
+  }
+
+  @editions = session.game.editions
+}
+
+// All the dents of one throw are one step for Undo.
+fn suffer(knock: Knock) {
+  depth = knock.dent() else return
+  shape = knocked(session.game.shape_of(knock.die).value, knock.direction, depth)
+  if not session.reshape(knock.die, shape, begins_step: @dented.is_empty()) { return }
+
+  @tray.dent(knock.die, shape)
+  @editions = session.game.editions
+  if not @dented.has(knock.die) { @dented.push(knock.die) }
+}
