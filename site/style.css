@@ -6,6 +6,7 @@
   --radius: 0.75rem;
   --font-heading: ui-rounded, "SF Pro Rounded", "Nunito", "Varela Round", var(--font-sans);
   --paper: light-dark(#fbf4e8, #211b1e);
+  --tile: light-dark(#f4e9d6, #2e2629);
 }
 
 html, body { background: var(--paper) }
@@ -163,3 +164,24 @@ main > header p { color: var(--muted-foreground) }
 .results li { display: grid; margin: 0 }
 .results b { color: var(--putty-text) }
 .results small, .results p { min-height: 1.5em; margin: 0; color: var(--muted-foreground) }
+
+.puzzles { grid-column: 1 / -1 }
+.puzzles h2 { margin: 0 0 0.5rem; font-size: 1.15rem; font-weight: 800 }
+.puzzles h2 small { margin-left: 0.4em; color: var(--muted-foreground); font-size: 0.85rem; font-weight: 400 }
+
+.puzzles ul {
+  display: grid;
+  grid-template-columns: repeat(auto-fit, minmax(10.5rem, 1fr));
+  gap: 0.75rem;
+  margin: 0;
+  padding: 0;
+  list-style: none;
+}
+
+.puzzles li { margin: 0; padding: 0.7rem 0.9rem; border-radius: 1rem; background: var(--tile); transition: background 0.5s }
+.puzzles li.solved { background: light-dark(#d9eedb, #1f3a30) }
+.puzzles h3 { display: flex; align-items: center; gap: 0.4em; margin: 0; font-size: 0.95rem; font-weight: 800 }
+.puzzles .solved h3 { color: light-dark(#1c6a3f, #8fdcae) }
+.puzzles p { margin: 0.2rem 0 }
+.puzzles details { margin: 0; padding: 0; border: 0; color: var(--muted-foreground) }
+.puzzles summary { justify-content: start; width: fit-content; padding: 0; font-weight: 400 }

@@ -1,6 +1,8 @@
 import site
+import widgets/toasts
 import ./page/circle { Circle }
 import ./page/handling { Tool }
+import ./page/puzzle_cards { Puzzles }
 import ./page/table { Table }
 import ./page/tools { Tools }
 
@@ -24,5 +26,7 @@ view Page() {
       <Circle tool={@tool}/>
     </section>
     <section class="throwing" aria-label="The tray"><Table/></section>
+    <Puzzles/>
+    <toasts.ToastList/>
   </main>
 }

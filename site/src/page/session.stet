@@ -10,15 +10,14 @@ import ../rules/standing { is_complete }
 import ../rules/tally { Round }
 
 const rounds_per_batch = 50
-const cube: Frozen<Shape> = Frozen.of(Shape.cube())
 
 pub var game = Game(cubes())
 var history = undo.History<[Frozen<Shape>; 3]>.new(max_steps: 100)
 
 pub live can_undo = @history.can_undo()
-pub live has_dents = @game.shapes != cubes()
+pub live has_dents = @game.shapes.any(shape => not shape.value.is_cube())
 
-fn cubes() -> [Frozen<Shape>; 3] { [cube; 3] }
+fn cubes() -> [Frozen<Shape>; 3] { [Frozen.of(Shape.cube()); 3] }
 
 // A gesture reshapes a die many times, and Undo goes back to the one that `begins_step`. This
 // returns false if the die already has the shape, in which case its tallies still stand.

@@ -40,6 +40,8 @@ pub fn Shape.of(take points: List<Vector>) -> Shape? {
 
 pub fn Shape.cube() -> Shape { Shape.of(mesh.cube) else panic("a cube is a sound shape") }
 
+pub fn Shape.is_cube(self) -> Bool { @points == mesh.cube }
+
 // Putty can't be gained or lost, so this scales the points to a cube's volume, and centers them.
 pub fn Shape.molded_from(points: [Vector]) -> Shape? {
   middle = center_of(points)
