@@ -127,3 +127,20 @@ test "cocked throws are reported, and are left out of the odds and the arrows" {
   expect cocked > 10.0 and 99 <= odds(tab, "sky").sum() <= 101
   expect F64(bouts(tab)[1]).is_near(40.0 * (100.0 - cocked), 30.0) and bouts(tab)[0] > 3950
 }
+
+test "the dice keep their dents after a reload" {
+  tab = open_tab("/")
+  drag(tab, "Coral", top, 0.0, 70.0)
+  wait(300ms)
+  tab.reload()
+  wait(200ms)
+  expect covers(tab, "Coral", past_the_cube) and not covers(tab, "Honey", past_the_cube)
+  expect odds(tab, "coral") == [0, 0, 100]
+}
+
+test "saved shapes that aren't sound come back as cubes" {
+  tab = open_tab("/")
+  tab.store(:local, "shapes", each(`{"dice":[[{"x":1,"y":2,"z":3}],[]]}`, "not even JSON"))
+  tab.reload()
+  expect covers(tab, "Coral", top) and tab.is_disabled("Cubes again")
+}

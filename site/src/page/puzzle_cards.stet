@@ -1,13 +1,17 @@
 // The puzzles, and which of them have been solved in this browser.
 import icons { Icon }
+import json { Json }
 import storage
 import widgets/toasts
 import ../rules/puzzles { Puzzle }
 import ./session
 
+data Solved { names: List<Text> = [] }
+Solved is Json
+
 pub view Puzzles() {
-  live saved = storage.slot("solved", List<Text>())
-  live solved = Puzzle.all.filter(puzzle => @saved.value.has(puzzle.name))
+  live saved = storage.slot("solved", Solved {})
+  live solved = Puzzle.all.filter(puzzle => @saved.value.names.has(puzzle.name))
   live solved_now = Puzzle.all.filter(puzzle => puzzle.is_solved_by(session.game))
 
   task celebrate {
@@ -16,7 +20,7 @@ pub view Puzzles() {
     for puzzle in @solved_now {
       if @solved.has(puzzle) { continue }
       name = puzzle.name
-      @saved.change(names => names.push(name))
+      @saved.change(it => it.names.push(name))
       toasts.show("You solved {puzzle.title}!", kind: :success)
     }
   }

@@ -1,8 +1,11 @@
 // The game that's being played, which the rest of the page reads and asks to change.
+import json { Json }
+import storage
 import worker
 import extra/undo
 import ../physics/copies { throw_rounds }
 import ../physics/solid { Solid }
+import ../putty/mesh { Vector }
 import ../putty/shape { Shape }
 import ../rules/dice { Die }
 import ../rules/game { Editions, Game }
@@ -11,13 +14,39 @@ import ../rules/tally { Round }
 
 const rounds_per_batch = 50
 
-pub var game = Game(cubes())
+// The points of each die, in the order of `Die.all`.
+data SavedShapes { dice: List<List<Vector>> = [] }
+SavedShapes is Json
+
+live saved = storage.slot("shapes", SavedShapes {})
+
+pub var game = Game(saved_shapes())
 var history = undo.History<[Frozen<Shape>; 3]>.new(max_steps: 100)
 
 pub live can_undo = @history.can_undo()
 pub live has_dents = @game.shapes.any(shape => not shape.value.is_cube())
 
 fn cubes() -> [Frozen<Shape>; 3] { [Frozen.of(Shape.cube()); 3] }
+
+// What's saved may have been changed by hand, so a die that isn't sound comes back as a cube.
+fn saved_shapes() -> [Frozen<Shape>; 3] {
+  var shapes = cubes()
+  for die in Die.all {
+    points = @saved.value.dice.get(Int(die)) else continue
+    if Shape.of(points) is some(shape) { shapes[Int(die)] = Frozen.of(shape) }
+  }
+
+  shapes
+}
+
+// This waits for a lull, so as not to save at every step of a drag.
+task save_shapes {
+  run while @game.editions != [0, 0, 0]
+  restart on @game.editions
+
+  await sleep(250ms)
+  @saved.set(SavedShapes { dice: @game.shapes.map(shape => shape.points) })
+}
 
 // A gesture reshapes a die many times, and Undo goes back to the one that `begins_step`. This
 // returns false if the die already has the shape, in which case its tallies still stand.
