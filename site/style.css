@@ -54,7 +54,8 @@ main > header p { color: var(--muted-foreground) }
 .bench { position: relative; pointer-events: none; filter: drop-shadow(0 10px 9px rgb(70 30 10 / 0.22)) }
 .bench canvas { display: block; width: 100%; clip-path: circle(); pointer-events: auto; touch-action: none; cursor: move }
 .bench.offering canvas { cursor: grab }
-.bench.held canvas { cursor: grabbing }
+.bench.held, .bench.held canvas { cursor: grabbing }
+.bench:focus-visible { border-radius: 50%; outline: 2px dashed var(--putty-text); outline-offset: -2.5rem }
 
 .cue { position: absolute; inset: 0; overflow: visible; fill: white; stroke: #3a2430; stroke-width: 4; stroke-linejoin: round; paint-order: stroke }
 .cue text { font: 700 14px var(--font-heading); text-anchor: middle; dominant-baseline: middle }
@@ -185,3 +186,15 @@ main > header p { color: var(--muted-foreground) }
 .puzzles p { margin: 0.2rem 0 }
 .puzzles details { margin: 0; padding: 0; border: 0; color: var(--muted-foreground) }
 .puzzles summary { justify-content: start; width: fit-content; padding: 0; font-weight: 400 }
+
+.notes {
+  grid-column: 1 / -1;
+  display: grid;
+  grid-template-columns: repeat(auto-fit, minmax(16rem, 1fr));
+  gap: 1rem 2.5rem;
+  margin-top: 1.25rem;
+  color: var(--muted-foreground);
+}
+
+.notes p { margin: 0 }
+.notes b { color: var(--foreground) }

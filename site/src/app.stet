@@ -27,6 +27,31 @@ view Page() {
     </section>
     <section class="throwing" aria-label="The tray"><Table/></section>
     <Puzzles/>
+    <Notes/>
     <toasts.ToastList/>
   </main>
+}
+
+view Notes() {
+  <footer class="notes">
+    <p>
+      <b>"Why a circle? "</b>
+      "Coral has 2, 4 and 9, Honey has 1, 6 and 8, and Sky has 3, 5 and 7, each on two opposite faces. "
+      "A cube shows them equally often, so each die beats the next five times in nine. "
+      "Squashing never changes the numbers, only how often they come up."
+    </p>
+    <p>
+      <b>"What counts? "</b>
+      "A die has to stop on the felt with one face clearly down. Otherwise it's cocked, and its bouts aren't counted. "
+      "An arrow is dotted while luck could explain its lead. "
+      "Reshaping a die clears its odds and both of its arrows."
+    </p>
+    <p>
+      <b>"No mouse? "</b>
+      "Squeeze a die between two fingers, or reach it with Tab. "
+      <span id="keys">
+        "The arrow keys turn it, Enter pushes in the part that faces you, and Shift+Enter pulls it out."
+      </span>
+    </p>
+  </footer>
 }

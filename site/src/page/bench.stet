@@ -1,13 +1,12 @@
 // One die, held up close to be turned and molded.
 import browser
 import vectors { vec2, vec3 }
-import extra/space
 import ../paint/camera { Spot }
-import ../paint/canvas { Pen, draw_die, wipe }
 import ../physics/body { Turn }
 import ../putty/shape { Shape }
 import ../rules/dice { Die }
-import ./handling { Grip, Tool, close_up, grip_at, picture_size, turned }
+import ./handling { Grip, Tool, grip_at, grip_between, picture_size, turned }
+import ./portrait { Cue, Portrait }
 import ./session
 
 // A die starts with a corner toward the viewer, so that all three of its numbers show.
@@ -16,99 +15,129 @@ const first_turn: Turn = Turn.from_rotation_vector(vec3(0.0, 0.0, -0.66))
 // A press has to move this far before it molds, so that a click doesn't clear the tallies.
 const slack = 3.0
 
+// How far one press of a key drags.
+const key_step = 14.0
+const middle = vec2(picture_size / 2.0, picture_size / 2.0)
+
 // A drag that molds a die always works from the shape that it began with. `edition` is the one that
 // it last saw, so it can let go if something else reshapes the die.
-data Hold { grip: Grip, from: Spot, shape: Frozen<Shape>, edition: Size, has_molded: Bool = false }
+data Hold { grip: Grip, shape: Frozen<Shape>, edition: Size, has_molded: Bool = false }
 
-type Gesture = turning | molding(Hold)
+// One pointer drags from a spot, and two squeeze from the distance that they began apart.
+type Gesture = turning | dragging(from: Spot) | squeezing(gap: F64)
 
 fn spot_of(event: PointerEvent) -> Spot { vec2(event.x, event.y) * (picture_size / event.width) }
 
 pub view Bench(die: Die, tool: Tool) {
-  var pen: Pen? = none
   var turn = first_turn
   var gesture: Gesture? = none
-  var pointer_id = 0
-  var pointer: Spot? = none
+  var hold: Hold? = none
+
+  // The pointers that are down, of which there are at most two.
+  var pointers = Map<Int, Spot>()
+
+  // Where the pointer is hovering, and what a press there would take hold of.
+  var offer: (Spot, Grip)? = none
 
   live edition = session.game.edition_of(die)
 
-  // What a press would take hold of.
-  var offer: Grip? = none
-
   fn shape() -> Frozen<Shape> { session.game.shape_of(die) }
 
+  fn hover(spot: Spot) {
+    @offer = grip_at(tool, shape().value, @turn, spot).map(grip => (spot, grip))
+  }
+
+  fn take_hold(grip: Grip) { @hold = Hold { grip, shape: shape(), edition: @edition } }
+
   fn press(event: PointerEvent) {
-    if event.button != 0 or @gesture is not none { return }
-    from = spot_of(event)
-    (@pointer_id, @pointer, @offer) = (event.id, from, none)
-    @gesture = match grip_at(tool, shape().value, @turn, from) {
-      some(grip) => :molding(Hold { grip, from, shape: shape(), edition: @edition })
-      none => :turning
+    if event.button != 0 or @pointers.size == 2 { return }
+    spot = spot_of(event)
+    @pointers[event.id] = spot
+    @offer = none
+    if @pointers.values() is [first, second] {
+      take_hold(grip_between(shape().value, @turn, second - first))
+      @gesture = :squeezing((second - first).length())
+    } else if grip_at(tool, shape().value, @turn, spot) is some(grip) {
+      take_hold(grip)
+      @gesture = :dragging(spot)
+    } else {
+      @gesture = :turning
     }
   }
 
   fn move(event: PointerEvent) {
-    if @gesture is not none and event.id != @pointer_id { return }
     spot = spot_of(event)
+    if @pointers.is_empty() { hover(spot) }
+    last = @pointers.get(event.id) else return
+    @pointers[event.id] = spot
     match @gesture {
-      none => @offer = grip_at(tool, shape().value, @turn, spot)
-      some(:turning) => @turn = turned(@turn, spot - (@pointer else spot))
-      some(:molding(hold)) => mold(hold, spot - hold.from)
-    }
-
-    @pointer = spot
-  }
-
-  fn mold(hold: Hold, drag: Spot) {
-    if hold.edition != @edition or (not hold.has_molded and drag.length() < slack) { return }
-    molded = hold.grip.dragged(hold.shape.value, @turn, drag)
-    if session.reshape(die, molded, begins_step: not hold.has_molded) {
-      @gesture = :molding(Hold { ..hold, edition: @edition, has_molded: true })
+      some(:turning) => @turn = turned(@turn, spot - last)
+      some(:dragging(from)) => mold(spot - from)
+      some(:squeezing(gap)) => squeeze(gap)
+      none => {}
     }
   }
 
+  fn squeeze(first_gap: F64) {
+    [first, second] = @pointers.values() else return
+    way_out = @hold?.grip.way_out(@turn) else return
+    mold(way_out * (0.7 * ((second - first).length() - first_gap)))
+  }
+
+  fn mold(drag: Spot) {
+    held = @hold else return
+    if held.edition != @edition or (not held.has_molded and drag.length() < slack) { return }
+    molded = held.grip.dragged(held.shape.value, @turn, drag)
+    if session.reshape(die, molded, begins_step: not held.has_molded) {
+      @hold = Hold { ..held, edition: @edition, has_molded: true }
+    }
+  }
+
+  // Lifting either finger ends a squeeze, and the other does nothing until it's lifted too.
   fn release(event: PointerEvent) {
-    if event.id == @pointer_id { @gesture = none }
+    if @pointers.swap_remove(event.id) is not none { (@gesture, @hold) = (none, none) }
   }
 
-  task repaint {
-    restart on @pen is none, @turn, @edition
+  // The arrow keys turn the die, and Enter works on whatever part of it is in the middle.
+  fn press_key(event: KeyEvent) {
+    if @gesture is not none or event.ctrl or event.alt or event.meta { return }
+    match event.key {
+      "ArrowLeft" => @turn = turned(@turn, vec2(-key_step, 0.0))
+      "ArrowRight" => @turn = turned(@turn, vec2(key_step, 0.0))
+      "ArrowUp" => @turn = turned(@turn, vec2(0.0, -key_step))
+      "ArrowDown" => @turn = turned(@turn, vec2(0.0, key_step))
+      "Enter" => nudge(if event.shift { key_step } else { -key_step })
+      else => return
+    }
 
-    ready = @pen else return
-    pose = @turn
-    wipe(ready)
-    draw_die(ready, die, shape().points.map(point => pose.rotate(point)), close_up.enlarged(2.0))
+    event.prevent_default()
+    hover(middle)
   }
 
-  <div class="bench" class.held={@gesture is not none} class.offering={@offer is not none}>
-    <canvas
-      width={picture_size * 2.0}
-      height={picture_size * 2.0}
-      role="img"
-      aria-label="The {die.label} die"
-      on.mount={@pen = element.get_context("2d")}
-      on.pointerdown={press(event)}
-      on.pointermove={move(event)}
-      on.pointerup={release(event)}
-      on.pointercancel={release(event)}
-      on.pointerleave={@offer = none}
-    ></canvas>
-    if @offer is some(grip) and @pointer is some(spot) {
+  fn nudge(outward: F64) {
+    grip = grip_at(tool, shape().value, @turn, middle) else return
+    _ = session.reshape(die, grip.dragged(shape().value, @turn, grip.way_out(@turn) * outward))
+  }
+
+  <div
+    class="bench"
+    class.held={@gesture is not none}
+    class.offering={@offer is not none}
+    role="application"
+    tabindex="0"
+    aria-label="Mold {die.label}"
+    aria-describedby="keys"
+    on.pointerdown={press(event)}
+    on.pointermove={move(event)}
+    on.pointerup={release(event)}
+    on.pointercancel={release(event)}
+    on.pointerleave={@offer = none}
+    on.blur={@offer = none}
+    on.keydown={press_key(event)}
+  >
+    <Portrait die={die} turn={@turn} is_held={@gesture is not none}/>
+    if @offer is some((spot, grip)) {
       <Cue spot={spot} way_out={grip.way_out(@turn)} promise={grip.promise(shape().value)}/>
     }
   </div>
-}
-
-// An arrow that presses on the die where the pointer is, and a word for what that would make.
-view Cue(spot: Spot, way_out: Spot, promise: Str) {
-  live word = spot + way_out * 56.0
-
-  <svg class="cue" viewBox="0 0 {picture_size} {picture_size}" aria-hidden="true">
-    <path
-      transform="translate({spot.x} {spot.y}) rotate({space.angle_of(way_out).to_degrees()})"
-      d="M 4 0 L 18 -10 V -4 H 34 V 4 H 18 V 10 Z"
-    />
-    <text x={@word.x} y={@word.y}>{promise}</text>
-  </svg>
 }

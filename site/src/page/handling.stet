@@ -43,6 +43,13 @@ pub fn grip_at(tool: Tool, shape: Shape, turn: Turn, spot: Spot) -> Grip? {
   grip
 }
 
+// Two fingers take hold of the pair of faces that lies most nearly along the line between them.
+pub fn grip_between(shape: Shape, turn: Turn, line: Spot) -> Grip {
+  face = Face.all.max_by(face => close_up.flatten(turn.rotate(pinch_axis(shape, face))).dot(line))
+    else panic("a die has faces")
+  Grip { tool: :pinch, face, point: Vector.zero(), outward: pinch_axis(shape, face) }
+}
+
 // The way to drag in the picture to pull a grip outward. If it faces the viewer squarely there's no
 // such way, so up stands in for it.
 pub fn Grip.way_out(self, turn: Turn) -> Spot {

@@ -1,0 +1,72 @@
+import test_tabs { BrowserTab, css, open_tab, role, wait }
+import ../helpers { covers, drag, odds, past_the_cube, top }
+
+with test_tabs
+
+// Puts a finger on Coral's close-up, or moves it there, at a share of the way down its middle.
+fn touch(tab: BrowserTab, finger: Int, down: F64, is_new: Bool = false) {
+  target = role(:img, "The Coral die")
+  size = tab.bounding_box(target).width
+  if is_new {
+    tab.finger_down(target, size / 2.0, size * down, finger: finger)
+  } else {
+    tab.finger_move(target, size / 2.0, size * down, finger: finger)
+  }
+}
+
+test "two fingers squeeze the faces that lie between them, as one step" {
+  tab = open_tab("/")
+  touch(tab, 1, 0.2, is_new: true)
+  touch(tab, 2, 0.8, is_new: true)
+  touch(tab, 1, 0.4)
+  touch(tab, 2, 0.6)
+  tab.finger_up(finger: 1)
+
+  // The finger that's left behind does nothing.
+  touch(tab, 2, 0.9)
+  tab.finger_up(finger: 2)
+  wait(200ms)
+  expect odds(tab, "coral") == [0, 0, 100]
+  tab.click("Undo")
+  expect tab.is_disabled("Cubes again") and tab.is_disabled("Undo")
+}
+
+test "a touch that's canceled keeps what it had molded, and the next one works" {
+  tab = open_tab("/")
+  touch(tab, 1, 0.33, is_new: true)
+  touch(tab, 1, 0.58)
+  tab.cancel_touch()
+  expect covers(tab, "Coral", past_the_cube)
+  tab.click("Cubes again")
+  drag(tab, "Coral", top, 0.0, 70.0)
+  expect covers(tab, "Coral", past_the_cube)
+}
+
+test "the keys turn a die and pinch the face that's in front" {
+  tab = open_tab("/")
+  tab.focus(css(".sky .bench"))
+  for key in ["right", "right", "right", "right", "up", "up", "up"] { tab.press(key) }
+  expect tab.is_disabled("Undo") and tab.texts(css(".cue text")) == ["slab"]
+  for _ in 0..4 { tab.press("enter") }
+  wait(300ms)
+  expect odds(tab, "sky")[1] > 80
+  for _ in 0..8 { tab.press("shift+enter") }
+  wait(300ms)
+  expect odds(tab, "sky")[1] < 10
+}
+
+test "a die wobbles after a pat, unless motion is unwanted" {
+  is_reduced = each(false, true)
+  tab = open_tab("/")
+  tab.set_reduced_motion(is_reduced)
+  tab.click("Pat Coral's 9s flatter")
+  before = width_of_coral(tab)
+  wait(70ms)
+  expect (width_of_coral(tab) > before) == not is_reduced
+  wait(1500ms)
+  expect width_of_coral(tab) == before
+}
+
+fn width_of_coral(tab: BrowserTab) -> Int {
+  List.filled_by(12, step => 58.0 + 2.0 * F64(step)).count(x => covers(tab, "Coral", (x, 145.0)))
+}
