@@ -13,6 +13,7 @@ import ../rules/landing { Landing }
 import ./results { Results }
 import ./session
 import ./throwing
+import ./thuds
 
 // Where the hand is when the pointer is here.
 fn place_of(event: PointerEvent) -> Vector {
@@ -66,6 +67,14 @@ pub view Table() {
         <Icon name={icons.dices}/>"Toss"
       </button>
       <button on.click={throw_at(hurl_speed)}><Icon name={icons.zap}/>"Hurl"</button>
+      <button
+        class="ghost icon end"
+        aria-label="Sound"
+        aria-pressed={thuds.is_on}
+        on.click={thuds.toggle()}
+      >
+        <Icon name={if thuds.is_on { icons.volume_2 } else { icons.volume_x }}/>
+      </button>
     </div>
     <p class="muted">
       "Or press on the tray to scoop up the dice, and fling them. Hard knocks leave dents."

@@ -145,3 +145,11 @@ test "tossing again before the dice settle counts just the second throw" {
   wait(1s)
   expect records(tab).all(record => not record.contains("2") and not record.contains("1–1"))
 }
+
+test "the sound can be turned off, and stays off" {
+  tab = open_tray()
+  expect tab.attribute("Sound", "aria-pressed") == "true"
+  tab.click("Sound")
+  tab.reload()
+  expect tab.attribute("Sound", "aria-pressed") == "false"
+}

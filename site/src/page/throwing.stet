@@ -9,6 +9,7 @@ import ../putty/molding { knocked }
 import ../rules/dice { Die }
 import ../rules/tally { Round }
 import ./session
+import ./thuds
 
 pub var tray = Tray(session.game.shapes)
 
@@ -41,7 +42,10 @@ fn scoop(place: Vector) {
   (@result, @dented, @was_spoiled) = (none, [], false)
 }
 
-pub fn release() { @tray.release(edit @rng) }
+pub fn release() {
+  thuds.warm_up()
+  @tray.release(edit @rng)
+}
 
 pub fn drop() { @tray.drop() }
 
@@ -49,6 +53,7 @@ pub fn drop() { @tray.drop() }
 pub action throw_for_me(speed: F64) {
   restart if running
 
+  thuds.warm_up()
   scoop(vec3(-3.6, -1.0, hand_height))
   await sleep(350ms)
   @tray.fling(vec3(speed, speed * (0.4 * @rng.float() - 0.05), 0.0), edit @rng)
@@ -86,6 +91,7 @@ fn take_up_new_shapes() {
 
 // All the dents of one throw are one step for Undo.
 fn suffer(knock: Knock) {
+  thuds.play(knock)
   depth = knock.dent() else return
   shape = knocked(session.game.shape_of(knock.die).value, knock.direction, depth)
   if not session.reshape(knock.die, shape, begins_step: @dented.is_empty()) { return }
