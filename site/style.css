@@ -31,7 +31,7 @@ h1 { font-size: 2rem; font-weight: 800; letter-spacing: -0.02em }
 main > header p { color: var(--muted-foreground) }
 
 .tools { position: relative; z-index: 1 }
-.tools p { margin: 0.5rem 0 0 }
+.tools p { min-height: 2lh; margin: 0.5rem 0 0 }
 
 /* The circle is laid out on a grid of 660 by 620, which --unit scales to fit. */
 .molding { container-type: inline-size }
@@ -106,7 +106,7 @@ main > header p { color: var(--muted-foreground) }
   display: grid;
   grid-template-columns: repeat(3, 1fr);
   gap: 0.15em 0.25em;
-  width: calc(184 * var(--unit));
+  width: calc(200 * var(--unit));
   translate: -50%;
   font-size: max(11px, 13 * var(--unit));
   font-variant-numeric: tabular-nums;
@@ -121,10 +121,10 @@ main > header p { color: var(--muted-foreground) }
   flex-wrap: wrap;
   align-items: baseline;
   justify-content: center;
-  gap: 0 0.35em;
+  gap: 0 0.5em;
   padding: 0.25em 0;
   border-radius: 0.6em;
-  background: linear-gradient(to right, color-mix(in srgb, var(--putty) 55%, transparent) var(--share), transparent 0) color-mix(in srgb, var(--putty) 15%, var(--paper));
+  background: linear-gradient(to right, color-mix(in srgb, var(--putty) 38%, transparent) var(--share), transparent 0) color-mix(in srgb, var(--putty) 10%, var(--paper));
   box-shadow: inset 0 0 0 1px color-mix(in srgb, var(--putty) 55%, transparent);
   font-size: 1em;
   pointer-events: auto;
@@ -134,9 +134,10 @@ main > header p { color: var(--muted-foreground) }
 
 .odds button:hover { box-shadow: inset 0 0 0 2px var(--putty) }
 .odds button:active { scale: 1.04 0.92 }
-.odds b { font-size: 1.25em; font-weight: 800 }
+.odds b { color: var(--putty-text); font-size: 1.3em; font-weight: 800 }
 
-.tray { position: relative }
+/* The top of the tray's canvas is clear, so it can tuck under the text above. */
+.tray { position: relative; margin-top: -6% }
 .tray canvas { display: block; width: 100%; touch-action: none; cursor: grab }
 .tray.held canvas { cursor: grabbing }
 
@@ -198,3 +199,30 @@ main > header p { color: var(--muted-foreground) }
 
 .notes p { margin: 0 }
 .notes b { color: var(--foreground) }
+
+@media (max-width: 56rem) {
+  main { grid-template-columns: minmax(0, 1fr); gap: 1.25rem; max-width: 42rem; padding: 1rem 0.75rem 2rem }
+  main > header { margin-bottom: 0 }
+  h1 { font-size: 1.6rem }
+  .tag, .tag.cocked { font-size: 0.75rem }
+  .results { font-size: 0.85rem }
+}
+
+/* Text stops shrinking before the circle does, so a narrow one needs more room under it. */
+@container (max-width: 30rem) {
+  .circle { margin-bottom: 1.5rem }
+  .odds { width: calc(164 * var(--unit)) }
+  .tools .row { flex-wrap: nowrap; gap: 0 }
+  .tools button { padding-inline: 0.5rem; font-size: 0.85rem }
+  .odds button { flex-direction: column; align-items: center; line-height: 1.15 }
+  .odds span { font-size: 10px }
+  .score.after-coral { --x: 566; --y: 140 }
+  .score.after-sky { --x: 94; --y: 140 }
+  .score.after-honey { --y: 600 }
+  .verdict { --y: 410 }
+  .verdict h2 { font-size: 1.25em }
+}
+
+@media (prefers-reduced-motion: reduce) {
+  .arrow, .tag { transition: none; animation: none }
+}

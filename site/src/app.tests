@@ -144,3 +144,21 @@ test "saved shapes that aren't sound come back as cubes" {
   tab.reload()
   expect covers(tab, "Coral", top) and tab.is_disabled("Cubes again")
 }
+
+test "the page fits a phone, and no score covers a die's odds" {
+  tab = open_tab("/")
+  tab.resize(each(360, 600, 1000), 800)
+  drag(tab, "Honey", top, 0.0, 70.0)
+  wait(300ms)
+  expect not tab.overflows_horizontally(css("html"))
+  for score in tab.bounding_boxes(css(".score, .verdict h2")) {
+    expect not tab.bounding_boxes(css(".odds button")).any(button => button.overlaps(score))
+  }
+}
+
+test "the page survives being used at random" {
+  set_time_limit(120s)
+  tab = open_tab("/")
+  tab.set_frame_rate(4)
+  expect tab.run_random_steps(30) succeeds
+}

@@ -108,7 +108,7 @@ view Tag(die: Die, landing: Landing, position: Vector) {
     class="tag {die.name}"
     class.cocked={landing == :cocked}
     style.left="{100.0 * @spot.x / scene_width}%"
-    style.top="{100.0 * @spot.y / scene_height - 14.0}%"
+    style.top="{100.0 * @spot.y / scene_height - 13.0}%"
   >
     match landing {
       :on(face) => "{die.number_on(face)}"

@@ -32,9 +32,12 @@ fn begin_outline(pen: Pen, camera: Camera, margin: F64, height: F64) {
 
 // Draws all that's behind the dice. `shadows` is called to draw on the felt.
 pub fn draw_tray(pen: Pen, camera: Camera, shadows: fn()) {
-  begin_outline(pen, camera, rim_width, -0.3)
+  // The outside of the tray is a stack of its outlines.
   pen.fill_style = "#8a5a33"
-  pen.fill()
+  for layer in 0..6 {
+    begin_outline(pen, camera, rim_width, 0.2 * F64(layer) - 0.3)
+    pen.fill()
+  }
 
   pen.save()
   begin_outline(pen, camera, 0.05, rim_height)

@@ -11,9 +11,10 @@ import ./camera { Camera }
 import ./canvas { Pen, draw_die, trace_outline, wipe }
 import ./felt { draw_near_rim, draw_tray }
 
+// There's room above the tray for dice that are in the air.
 pub const scene_width = 600.0
-pub const scene_height = 440.0
-pub const overview: Camera = Camera(60.0, 42.0, 35.5, vec2(300.0, 222.0))
+pub const scene_height = 480.0
+pub const overview: Camera = Camera(60.0, 42.0, 35.5, vec2(300.0, 262.0))
 
 pub fn draw_scene(pen: Pen, tray: Tray, shapes: [Frozen<Shape>]) {
   lens = overview.enlarged(F64(pen.canvas.width) / scene_width)
