@@ -12,9 +12,6 @@ import ./session
 // A die starts with a corner toward the viewer, so that all three of its numbers show.
 const first_turn: Turn = Turn.from_rotation_vector(vec3(0.0, 0.0, -0.66))
 
-// A press has to move this far before it molds, so that a click doesn't clear the tallies.
-const slack = 3.0
-
 // How far one press of a key drags.
 const key_step = 14.0
 const middle = vec2(picture_size / 2.0, picture_size / 2.0)
@@ -86,7 +83,7 @@ pub view Bench(die: Die, tool: Tool) {
 
   fn mold(drag: Spot) {
     held = @hold else return
-    if held.edition != @edition or (not held.has_molded and drag.length() < slack) { return }
+    if held.edition != @edition { return }
     molded = held.grip.dragged(held.shape.value, @turn, drag)
     if session.reshape(die, molded, begins_step: not held.has_molded) {
       @hold = Hold { ..held, edition: @edition, has_molded: true }

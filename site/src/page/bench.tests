@@ -70,3 +70,9 @@ test "a die wobbles after a pat, unless motion is unwanted" {
 fn width_of_coral(tab: BrowserTab) -> Int {
   List.filled_by(12, step => 58.0 + 2.0 * F64(step)).count(x => covers(tab, "Coral", (x, 145.0)))
 }
+
+test "a pinch that only slides across a face leaves the die as it was" {
+  tab = open_tab("/")
+  drag(tab, "Coral", top, 40.0, 0.0)
+  expect tab.is_disabled("Cubes again") and tab.is_disabled("Undo")
+}

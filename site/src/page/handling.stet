@@ -11,6 +11,9 @@ import ../rules/dice { Face }
 pub const picture_size = 290.0
 pub const close_up: Camera = Camera(30.0, 18.0, 56.0, vec2(picture_size, picture_size) / 2.0)
 
+// A drag has to go this far before it molds, so that a click or a slip doesn't clear the tallies.
+const slack = 3.0
+
 pub table Tool | label: Str | hint: Str {
   pinch        | "Pinch"    | "Drag a face inward for a slab, an edge for a wedge, or outward for a bar."
   thumb        | "Thumb"    | "Drag any spot inward for a dent, or outward for a lump."
@@ -65,14 +68,17 @@ pub fn Grip.promise(self, shape: Shape) -> Str {
 
 pub fn Grip.dragged(self, shape: Shape, turn: Turn, drag: Spot) -> Shape {
   way = @way_out(turn)
-  pull = drag.dot(way) / close_up.zoom
+  pull = drag.dot(way)
   match @tool {
-    // A die's odds are sensitive to a pinch, so it moves less than the pointer does.
-    :pinch => pinched(shape, @face, @point, -0.7 * pull)
-    :thumb => {
-      sideways = turn.inverse().rotate(close_up.across(drag - way * drag.dot(way)))
-      thumbed(shape, @point, @outward * pull + sideways)
+    :pinch if pull.abs() > slack => {
+      // A die's odds are sensitive to a pinch, so it moves less than the pointer does.
+      pinched(shape, @face, @point, -0.75 * (pull - slack.copysign(pull)) / close_up.zoom)
     }
+    :thumb if drag.length() > slack => {
+      sideways = turn.inverse().rotate(close_up.across(drag - way * pull))
+      thumbed(shape, @point, @outward * (pull / close_up.zoom) + sideways)
+    }
+    else => shape
   }
 }
 
