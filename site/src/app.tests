@@ -162,3 +162,42 @@ test "the page survives being used at random" {
   tab.set_frame_rate(4)
   expect tab.run_random_steps(30) succeeds
 }
+
+test "a slab that always shows 1 loses to both, while the third arrow is still unsure" {
+  set_time_limit(120s)
+  tab = open_tab("/")
+  tab.set_frame_rate(10)
+  for _ in 0..20 { tab.click("Pat Honey's 1s flatter") }
+  wait(200ms)
+  expect verdict(tab) == "Honey loses to both"
+  expect tab.texts(css(".score span"))[..2] == ["Coral beats Honey", "Sky beats Honey"]
+  expect tab.texts(css(".after-sky span"))[0].contains("≈") and tab.count(css(".arrow.unsure")) == 1
+}
+
+test "the circle can be made to run backward" {
+  set_time_limit(120s)
+  tab = open_tab("/")
+  tab.set_frame_rate(10)
+  pats = [
+    ("Coral's 4s", 20), ("Honey's 1s", 8), ("Honey's 6s", 10), ("Sky's 3s", 10), ("Sky's 7s", 8),
+  ]
+  for (faces, count) in pats {
+    for _ in 0..count { tab.click("Pat {faces} flatter") }
+  }
+
+  wait(1s)
+  expect verdict(tab) == "The circle runs backward" and tab.count(css(".arrow.backward")) == 3
+  expect tab.texts(css(".score span"))
+    == ["Honey beats Coral", "Sky beats Honey", "Coral beats Sky"]
+}
+
+test "each arrow's head is nearer the die that loses" {
+  tab = open_tab("/")
+  drag(tab, "Coral", top, 0.0, 70.0)
+  wait(2s)
+  [to_honey, to_sky, back_to_sky] =
+    tab.bounding_boxes(css(".arrow .head")) else panic("there are three")
+  shafts = tab.bounding_boxes(css(".arrow .shaft"))
+  expect to_honey.y > shafts[0].y + 40.0 and to_sky.x < shafts[1].x
+  expect back_to_sky.y > shafts[2].y + 40.0 and back_to_sky.x < to_sky.x < to_honey.x
+}

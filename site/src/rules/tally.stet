@@ -83,6 +83,18 @@ pub fn Tally.record(edit self, round: Round) {
     }
   }
 
+  // Every throw is accounted for, so what isn't a number, a win or a loss is cocked or void.
+  claim every die: Die {
+    @landings_of(die).thrown()
+      == (old self).landings_of(die).thrown() + one_if(round.of(die) is not none)
+  }
+
+  claim every die: Die {
+    @duel_of(die).thrown()
+      == (old self).duel_of(die).thrown()
+        + one_if(round.of(die) is not none and round.of(die.next()) is not none)
+  }
+
   // A die that took no part leaves no trace.
   claim every die: Die {
     if round.of(die) is none { @agrees_on(old self, die) }
