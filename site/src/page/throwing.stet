@@ -3,6 +3,7 @@ import random
 import vectors { vec3 }
 import ../physics/body { tick }
 import ../physics/hand { hand_height }
+import ../physics/solid { feet_of }
 import ../physics/tray { Event, Knock, Tray }
 import ../putty/mesh { Vector }
 import ../putty/molding { knocked }
@@ -29,6 +30,11 @@ var rng = random.new(Random.below(1 << 48))
 
 // Time that has passed, but that's too short for a tick.
 var spare_seconds = 0.0
+
+// The dice in the tray roll on the very shapes that their throws are tallied for.
+tested claim @editions != session.game.editions or Die.all.all(die => {
+  @tray.pieces[Int(die)].solid.feet == feet_of(session.game.shape_of(die).value)
+})
 
 pub live needs_frames = @tray.is_moving() or @editions != session.game.editions
 

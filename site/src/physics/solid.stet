@@ -20,12 +20,14 @@ pub data Solid {
 
 pub fn Solid.of(shape: Shape) -> Solid {
   Solid {
-    feet: mesh.feet.map(point => shape.points[point]),
+    feet: feet_of(shape),
     radius: shape.points.map(point => point.length()).max() else 0.0,
     inverse_inertia: inertia_of(shape).inverse() else panic("a shape has volume"),
     face_normals: Face.all.map(face => shape.normal_of(face)),
   }
 }
+
+pub fn feet_of(shape: Shape) -> List<Vector> { mesh.feet.map(point => shape.points[point]) }
 
 // How far the feet extend along a unit vector.
 pub fn Solid.reach(self, direction: Vector) -> F64 {

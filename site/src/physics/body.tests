@@ -1,0 +1,13 @@
+import ../putty/shape { Shape }
+
+fn cube_at(height: F64, degrees: F64, stillness: F64) -> Landing {
+  turn = Turn.from_rotation_vector(vec3(degrees.to_radians(), 0.0, 0.0))
+  Body { position: vec3(0.0, 0.0, height), turn, stillness }.landing(Solid.of(Shape.cube()))
+}
+
+test "a body is read only when it's still, on the floor and nearly flat" {
+  expect cube_at(0.99, 0.0, 1.0) == :on(:bottom) and cube_at(0.99, 109.0, 1.0) == :on(:front)
+  expect cube_at(0.99, 0.0, 0.1) == :cocked
+  expect cube_at(1.1, 0.0, 1.0) == :cocked
+  expect cube_at(0.99, 22.0, 1.0) == :cocked
+}
