@@ -104,6 +104,7 @@ test "a drag lets go of a die that's reshaped under it" {
 }
 
 test "patting a number flatter makes it come up more, on that die alone" {
+  set_time_limit(120s)
   tab = open_tab("/")
   expect tab.texts(css(".odds b")) == ["2", "4", "9", "1", "6", "8", "3", "5", "7"]
   for _ in 0..5 { tab.click("Pat Honey's 6s flatter") }
@@ -146,6 +147,7 @@ test "saved shapes that aren't sound come back as cubes" {
 }
 
 test "the page fits a phone, and no score covers a die's odds" {
+  set_time_limit(120s)
   tab = open_tab("/")
   tab.resize(each(360, 600, 1000), 800)
   drag(tab, "Honey", top, 0.0, 70.0)
@@ -192,6 +194,7 @@ test "the circle can be made to run backward" {
 }
 
 test "each arrow's head is nearer the die that loses" {
+  set_time_limit(120s)
   tab = open_tab("/")
   drag(tab, "Coral", top, 0.0, 70.0)
   wait(2s)

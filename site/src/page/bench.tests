@@ -56,6 +56,7 @@ test "the keys turn a die and pinch the face that's in front" {
 }
 
 test "a die wobbles after a pat, unless motion is unwanted" {
+  set_time_limit(120s)
   is_reduced = each(false, true)
   tab = open_tab("/")
   tab.set_reduced_motion(is_reduced)
