@@ -156,9 +156,9 @@ pub fn Body.is_still(self) -> Bool { @stillness >= settling_time }
 
 pub fn Body.landing(self, solid: Solid) -> Landing {
   down = @turn.inverse().rotate(-floor.normal)
-  var tilts = [0; 6]
+  var tilts = [0.0; 6]
   for face, normal in solid.face_normals {
-    tilts[face] = space.angle_between(normal, down).to_degrees().round().to_int_clamped()
+    tilts[face] = space.angle_between(normal, down).to_degrees()
   }
 
   Rest { is_still: @is_still(), is_on_floor: @touching(solid, floor) is not none, tilts }.landing()

@@ -11,3 +11,9 @@ test "a body is read only when it's still, on the floor and nearly flat" {
   expect cube_at(1.1, 0.0, 1.0) == :cocked
   expect cube_at(0.99, 22.0, 1.0) == :cocked
 }
+
+test "a cube that leans 19.9 degrees counts, and one that leans 20.1 doesn't" {
+  way = each(1.0, -1.0)
+  expect cube_at(0.99, way * 19.9, 1.0) == :on(:bottom)
+  expect cube_at(0.99, way * each(20.1, 20.4), 1.0) == :cocked
+}

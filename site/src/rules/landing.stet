@@ -2,14 +2,14 @@
 import ./dice { Face }
 
 // A die lies on a face if that face is within this many degrees of flat on the floor.
-pub const steepest_lie = 20
+pub const steepest_lie = 20.0
 
 // It lies on that face clearly if every other one is at least this far from flat.
-pub const nearest_rival = 45
+pub const nearest_rival = 45.0
 
 // How a die was found at the end of its throw. `tilts` has each face's angle from the floor in
 // degrees, in the order of `Face.all`.
-pub data Rest { is_still: Bool, is_on_floor: Bool, tilts: [Int; 6] }
+pub data Rest { is_still: Bool, is_on_floor: Bool, tilts: [F64; 6] }
 
 // A die that hasn't settled clearly on one face is cocked, and its throw doesn't count.
 pub type Landing = on(Face) | cocked
@@ -17,8 +17,8 @@ pub type Landing = on(Face) | cocked
 spec fn is_clearly_on(rest: Rest, face: Face) -> Bool {
   rest.is_still
     and rest.is_on_floor
-    and rest.tilts[Int(face)] <= 20
-    and every other: Face { other == face or rest.tilts[Int(other)] >= 45 }
+    and rest.tilts[Int(face)] <= 20.0
+    and every other: Face { other == face or rest.tilts[Int(other)] >= 45.0 }
 }
 
 pub fn Rest.landing(self) -> Landing {
@@ -34,6 +34,6 @@ pub fn Rest.landing(self) -> Landing {
 
   if not @is_still or not @is_on_floor { return :cocked }
   face = Face.all.first_where(face => @tilts[Int(face)] <= steepest_lie) else return :cocked
-  has_rival = Face.all.any(other => other != face and @tilts[Int(other)] < nearest_rival)
-  if has_rival { :cocked } else { :on(face) }
+  is_clear = Face.all.all(other => other == face or @tilts[Int(other)] >= nearest_rival)
+  if is_clear { :on(face) } else { :cocked }
 }

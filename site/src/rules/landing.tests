@@ -1,17 +1,23 @@
-fn resting(tilts: [Int; 6]) -> Rest { Rest { is_still: true, is_on_floor: true, tilts } }
+fn resting(tilts: [F64; 6]) -> Rest { Rest { is_still: true, is_on_floor: true, tilts } }
 
 test "a die that lies flat counts" {
-  expect resting([90, 90, 90, 90, 180, 0]).landing() == :on(:bottom)
-  expect resting([20, 160, 45, 135, 90, 90]).landing() == :on(:right)
+  expect resting([90.0, 90.0, 90.0, 90.0, 180.0, 0.0]).landing() == :on(:bottom)
+  expect resting([20.0, 160.0, 45.0, 135.0, 90.0, 90.0]).landing() == :on(:right)
 }
 
 test "a die that leans, or lies between two faces, is cocked" {
-  expect resting([21, 159, 69, 111, 90, 90]).landing() == :cocked
-  expect resting([10, 170, 44, 136, 90, 90]).landing() == :cocked
+  expect resting([21.0, 159.0, 69.0, 111.0, 90.0, 90.0]).landing() == :cocked
+  expect resting([10.0, 170.0, 44.0, 136.0, 90.0, 90.0]).landing() == :cocked
 }
 
 test "a die that's moving, or on top of another, is cocked however flat it lies" {
-  flat = resting([90, 90, 90, 90, 180, 0])
+  flat = resting([90.0, 90.0, 90.0, 90.0, 180.0, 0.0])
   expect Rest { ..flat, is_still: false }.landing() == :cocked
   expect Rest { ..flat, is_on_floor: false }.landing() == :cocked
+}
+
+test "a fraction of a degree too far is cocked, and so is a tilt that couldn't be measured" {
+  expect resting([20.01, 160.0, 70.0, 110.0, 90.0, 90.0]).landing() == :cocked
+  expect resting([10.0, 170.0, 44.99, 135.0, 90.0, 90.0]).landing() == :cocked
+  expect resting([0.0, 180.0, F64.nan(), 90.0, 90.0, 90.0]).landing() == :cocked
 }
