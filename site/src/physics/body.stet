@@ -137,6 +137,13 @@ pub fn Body.rebound(edit self, solid: Solid, contact: Contact) {
 
 // Moves on by one tick.
 pub fn Body.fall(edit self, solid: Solid) {
+  // One tick of sliding or turning, and the wait to be still starts over.
+  claim if @velocity.length() < 0.08 and (old self).spin(solid).length() < 0.08 {
+    identical(@stillness, old @stillness + 1.0 / 240.0)
+  } else {
+    @stillness == 0.0
+  }
+
   spin = @spin(solid)
   @velocity.z -= gravity * tick
   @position += @velocity * tick
@@ -152,9 +159,15 @@ pub fn Body.calm(edit self) {
   @angular_momentum = at_most(@angular_momentum, 3.0)
 }
 
-pub fn Body.is_still(self) -> Bool { @stillness >= settling_time }
+pub fn Body.is_still(self) -> Bool {
+  claim result == (@stillness >= 0.25)
+
+  @stillness >= settling_time
+}
 
 pub fn Body.landing(self, solid: Solid) -> Landing {
+  claim if result != :cocked { @stillness >= 0.25 and @touching(solid, floor) is not none }
+
   down = @turn.inverse().rotate(-floor.normal)
   var tilts = [0.0; 6]
   for face, normal in solid.face_normals {

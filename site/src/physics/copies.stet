@@ -26,12 +26,16 @@ fn throw_copy(solid: Solid, edit rng: Rng) -> Landing {
     angular_momentum: random_vector(edit rng) * 4.0,
   }
 
+  roll_out(edit body, solid)
+  body.landing(solid)
+}
+
+// Lets a die roll until it's still, or its time is up.
+fn roll_out(edit body: Body, solid: Solid) {
   var seconds = 0.0
   while seconds < longest_throw and not body.is_still() {
     if body.touching(solid, floor) is some(contact) { body.rebound(solid, contact) }
     body.fall(solid)
     seconds += tick
   }
-
-  body.landing(solid)
 }

@@ -1,6 +1,7 @@
 import ../putty/molding { pinched, thumbed }
 import ../putty/shape { Shape }
 import ../rules/dice { Die }
+import ./body { Turn }
 
 const up = vec3(0.0, 0.0, 1.0)
 
@@ -56,4 +57,14 @@ test "a cube's inertia is a little under a box's, the same about every axis" {
   inverse = Solid.of(Shape.cube()).inverse_inertia
   for moment in [inverse.x.x, inverse.y.y, inverse.z.z] { expect 0.6 < 1.0 / moment < 2.0 / 3.0 }
   expect inverse.x.y.abs() < 1e-9
+}
+
+test "a copy that's still moving after six seconds is cocked" {
+  solid = Solid.of(Shape.cube())
+  var body = Body { position: up * 5000.0, turn: Turn.identity() }
+  roll_out(edit body, solid)
+
+  // It has been falling all along, and gains a speed of 70 in each second.
+  expect (body.velocity.z / -70.0).is_near(6.0, 0.005)
+  expect body.landing(solid) == :cocked
 }

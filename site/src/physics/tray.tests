@@ -123,3 +123,12 @@ test "a die jiggles when it lands, and then stops" {
   _ = tray.run(3.0)
   expect tray.pieces[0].jiggle.bend(up) == up and not tray.is_moving()
 }
+
+test "a throw waits six seconds for a die that's still moving, and then counts the others" {
+  var tray = tray_of(Shape.cube())
+  _ = tray.run(3.0)
+  tray.pieces[1].body.position.z = 5000.0
+  tray.start(:thrown)
+  expect tray.run(5.99).is_empty()
+  expect rounds_in(tray.run(0.03)) == [Round { landings: [:on(:bottom), :cocked, :on(:bottom)] }]
+}
