@@ -1,7 +1,7 @@
 // Things to try for, from easy to hard.
-import ./dice { Die }
+import ./dice { Axis, Die }
 import ./game { Game }
-import ./standing { is_complete, standing_of }
+import ./standing { is_beating, is_complete, standing_of }
 import ./tally { Tally, percent }
 
 pub table Puzzle | title: Str     | goal: Str {
@@ -22,12 +22,38 @@ pub fn Puzzle.hint(self) -> Str {
   }
 }
 
-// The percentages are compared as the page shows them, rounded.
+// Whether a share is at least `goal` percent as the page shows it, rounded to the nearest.
+spec fn reaches(part: Int, whole: Int, goal: Int) -> Bool {
+  whole > 0 and 200 * part >= (2 * goal - 1) * whole
+}
+
+// What each card asks for.
+spec fn Puzzle.is_met_by(self, game: Game) -> Bool {
+  copies = game.copies
+  match self {
+    :loaded => any die: Die {
+      any axis: Axis {
+        reaches(copies.landings_of(die).shown[axis], copies.landings_of(die).counted(), 90)
+      }
+    }
+    :kingmaker => game.shape_of(:honey).value.is_cube()
+      and is_beating(copies, :honey, :coral)
+      and is_beating(copies, :honey, :sky)
+    :on_the_fence => any die: Die {
+      reaches(copies.landings_of(die).cocked, copies.landings_of(die).thrown(), 50)
+    }
+    :about_turn => every die: Die { is_beating(copies, die.next(), die) }
+    :tight_circle => every die: Die {
+      is_beating(copies, die, die.next())
+        and reaches(copies.duel_of(die).wins, copies.duel_of(die).counted(), 58)
+    }
+  }
+}
+
 pub fn Puzzle.is_solved_by(self, game: Game) -> Bool {
   // A lucky start solves nothing.
-  claim if result {
-    every die: Die { game.copies.duel_of(die).thrown() >= 4000 }
-  }
+  spec has_all_bouts = every die: Die { game.copies.duel_of(die).thrown() >= 4000 }
+  claim result == (has_all_bouts and @is_met_by(game))
 
   copies = game.copies
   is_complete(copies) and match self {
@@ -41,15 +67,21 @@ pub fn Puzzle.is_solved_by(self, game: Game) -> Bool {
 
 fn is_loaded(copies: Tally, die: Die) -> Bool {
   landings = copies.landings_of(die)
-  landings.shown.any(count => (percent(count, landings.counted()) else 0) >= 90)
+  landings.shown.any(count => shows_at_least(count, landings.counted(), 90))
 }
 
 fn is_often_cocked(copies: Tally, die: Die) -> Bool {
   landings = copies.landings_of(die)
-  (percent(landings.cocked, landings.thrown()) else 0) >= 50
+  shows_at_least(landings.cocked, landings.thrown(), 50)
 }
 
 fn wins_well(copies: Tally, die: Die) -> Bool {
   duel = copies.duel_of(die)
-  (percent(duel.wins, duel.counted()) else 0) >= 58
+  shows_at_least(duel.wins, duel.counted(), 58)
+}
+
+fn shows_at_least(part: Size, whole: Int, goal: Int) -> Bool {
+  claim if whole >= 0 { result == reaches(part, whole, goal) }
+
+  percent(part, whole) is some(share) and share >= goal
 }

@@ -3,7 +3,10 @@ import ../physics/copies { throw_rounds }
 import ../physics/solid { Solid }
 import ../putty/molding { patted, thumbed }
 import ../putty/shape { Shape }
+import ./dice { Face }
+import ./landing { Landing }
 import ./standing { bouts_wanted }
+import ./tally { Round }
 
 // A cube that's been patted this many times on each of its numbers, from its lowest up.
 fn pats(counts: [Int; 3]) -> Shape {
@@ -59,4 +62,48 @@ test "About turn can be solved" {
 test "Tight circle can be solved" {
   set_time_limit(120s)
   expect solved_by([pats([0, 1, 1]), pats([1, 1, 0]), pats([0, 20, 0])]) == [:loaded, :tight_circle]
+}
+
+// The puzzles that cubes solve if their copies land like this. Each row is a count of rounds, and
+// the numbers that Coral, Honey and Sky show in them, with 0 for cocked.
+fn solved_with(rows: [(Int, [Int; 3])]) -> List<Puzzle> {
+  var game = Game([Frozen.of(Shape.cube()); 3])
+  for (count, numbers) in rows {
+    var round = Round { landings: [none, none, none] }
+    for die in Die.all { round.landings[Int(die)] = showing(die, numbers[Int(die)]) }
+    for _ in 0..count { game.record(:copies, game.editions, round) }
+  }
+
+  Puzzle.all.filter(puzzle => puzzle.is_solved_by(game))
+}
+
+fn showing(die: Die, number: Int) -> Landing {
+  face = Face.all.first_where(face => die.number_on(face) == number) else return :cocked
+  :on(face)
+}
+
+test "Loaded takes a number that the page shows at 90%, leaving out cocked throws" {
+  expect Puzzle.loaded.goal.contains(" 90% ")
+  expect solved_with([(3580, [9, 1, 3]), (420, [2, 6, 5]), (900, [0, 0, 0])]) == [:loaded]
+  expect solved_with([(3579, [9, 1, 3]), (421, [2, 6, 5])]) == []
+}
+
+test "On the fence takes a die that the page shows as 50% cocked" {
+  expect solved_with([(1980, [9, 0, 3]), (1010, [2, 1, 5]), (1010, [4, 6, 7])]) == [:on_the_fence]
+  expect solved_with([(1979, [9, 0, 3]), (1011, [2, 1, 5]), (1010, [4, 6, 7])]) == []
+}
+
+test "Tight circle takes three arrows that the page shows at 58%" {
+  expect Puzzle.tight_circle.goal.contains(" 58% ")
+
+  // One arrow loses in each row, and the other two win.
+  rows = [[2, 6, 3], [4, 1, 5], [9, 8, 7]]
+  weakest = each(0..3)
+  (a, b, c) = (rows[weakest], rows[(weakest + 1) % 3], rows[(weakest + 2) % 3])
+  expect solved_with([(1700, a), (1000, b), (1300, c)]) == [:tight_circle]
+  expect solved_with([(1701, a), (1000, b), (1299, c)]) == []
+}
+
+test "dice that are always cocked are on the fence, and solve nothing else" {
+  expect solved_with([(4000, [0, 0, 0])]) == [:on_the_fence]
 }

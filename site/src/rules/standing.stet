@@ -19,7 +19,7 @@ pub fn is_complete(tally: Tally) -> Bool { fewest_bouts(tally) >= bouts_wanted }
 pub type Standing = circle | reversed | champion(Die) | underdog(Die) | undecided
 
 // Whether `die` has beaten `rival` by more than luck could explain.
-spec fn is_beating(tally: Tally, die: Die, rival: Die) -> Bool {
+pub spec fn is_beating(tally: Tally, die: Die, rival: Die) -> Bool {
   (rival == die.next() and tally.duel_of(die).lead() == :ahead)
     or (die == rival.next() and tally.duel_of(rival).lead() == :behind)
 }

@@ -144,5 +144,10 @@ pub fn Duel.lead(self) -> Lead {
 
 // A share in whole percent, rounded to the nearest, or none if there's nothing to share.
 pub fn percent(part: Int, whole: Int) -> Int? {
+  claim (result is none) == (whole == 0)
+  claim if result is some(share) and 0 <= part <= whole {
+    0 <= share <= 100 and -whole < 2 * (share * whole - 100 * part) <= whole
+  }
+
   if whole == 0 { none } else { (200 * part + whole) / (2 * whole) }
 }
