@@ -1,6 +1,6 @@
 // The shape of one die. No Shape can be made in which a face is crushed or turned inside out.
 import ../rules/dice { Face }
-import ./mesh { Vector, mesh }
+import ./mesh { Corner, Triangle, Vector, mesh }
 
 // Every point stays between these distances from the die's middle.
 pub const thinnest = 0.3
@@ -15,16 +15,48 @@ const cube_volume: F64 = volume_of(mesh.cube)
 // The points are measured from the center of mass, and are those of `mesh`.
 pub type Shape { pub readonly points: List<Vector> }
   claim @points.size == mesh.cube.size
-  claim every point in @points { is_within_reach(point) }
-  claim every face: Face { is_whole(@points, face) }
+  claim every point in @points { 0.3 <= point.length() <= 2.5 }
+  claim every face: Face { is_sound(@points, face) }
+
+// A face is sound if all of it looks away from the die's middle, and it has room for its number.
+spec fn is_sound(points: [Vector], face: Face) -> Bool {
+  triangles = mesh.faces[Int(face)]
+  (every at in 0..triangles.size { looks_outward(points, triangles[at]) })
+    and area_of(points, triangles) >= 0.8
+}
+
+spec fn looks_outward(points: [Vector], triangle: Triangle) -> Bool {
+  facing = facing_of(points, triangle)
+  volume = facing.dot(place_of(points, triangle.a)) / 3.0
+  facing.length() >= 0.0004 and volume > facing.length() * 0.01
+}
+
+spec fn area_of(points: [Vector], triangles: [Triangle]) -> F64 {
+  last = triangles.last() else return 0.0
+  area_of(points, triangles[..triangles.size - 1]) + facing_of(points, last).length()
+}
+
+spec fn facing_of(points: [Vector], triangle: Triangle) -> Vector {
+  start = place_of(points, triangle.a)
+  (place_of(points, triangle.b) - start).cross(place_of(points, triangle.c) - start) * 0.5
+}
+
+spec fn place_of(points: [Vector], corner: Corner) -> Vector {
+  points.get(corner.point) else Vector.zero()
+}
 
 fn is_within_reach(point: Vector) -> Bool { thinnest <= point.length() <= widest }
 
-// A face is whole if it has room for its number, and all of it faces away from the die's middle.
 fn is_whole(points: [Vector], face: Face) -> Bool {
+  claim result == is_sound(points, face)
+
   var area = 0.0
-  for triangle in mesh.faces[Int(face)] {
+  for at, triangle in mesh.faces[Int(face)] {
+    invariant identical(area, area_of(points, mesh.faces[Int(face)][..at]))
+    invariant every done in 0..at { looks_outward(points, mesh.faces[Int(face)][done]) }
+
     size = triangle.facing(points).length()
+    prove identical(triangle.facing(points), facing_of(points, triangle))
     if not (size >= smallest_triangle and triangle.volume(points) > size * 0.01) { return false }
     area += size
   }

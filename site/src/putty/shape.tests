@@ -49,3 +49,40 @@ test "a face can't be pinched away to a point" {
 
   expect Shape.molded_from(spire) is none
 }
+
+// A cube whose top is narrowed until that face has this area.
+fn with_top_of(area: F64) -> List<Vector> {
+  var low = 0.2, high = 1.0, points = mesh.cube
+  for _ in 0..20 {
+    width = (low + high) / 2.0
+    points = mesh.cube.map(point => {
+      scale = width + (1.0 - width) * min(1.0, 1.0 - point.z)
+      vec3(point.x * scale, point.y * scale, point.z)
+    })
+
+    var total = 0.0
+    for triangle in mesh.faces[Int(Face.top)] { total += triangle.facing(points).length() }
+    if total < area { low = width } else { high = width }
+  }
+
+  points
+}
+
+test "a face can shrink to an area of 0.8, and no further" {
+  expect Shape.of(with_top_of(0.81)) is not none
+  expect Shape.of(with_top_of(0.79)) is none
+}
+
+test "a point can't be dragged past its neighbor, which would fold its face over" {
+  face = each(Face.all)
+  at = mesh.cube.find_where(point => (point - outward(face)).length() < 1e-9)
+    else panic("a face has a middle")
+  sideways = outward(Face.all[(Int(face) + 2) % 6])
+
+  // The neighbor is 0.175 away.
+  var points = mesh.cube
+  points[at] = outward(face) + sideways * 0.15
+  expect Shape.of(points) is not none
+  points[at] = outward(face) + sideways * 0.2
+  expect Shape.of(points) is none
+}
