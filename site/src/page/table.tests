@@ -1,5 +1,12 @@
 import test_tabs { BrowserTab, becomes_true, css, open_tab, role, wait }
+import vectors { vec3 }
 import ../helpers { bouts, drag, top }
+import ../paint/camera { Spot }
+import ../paint/numerals { distance_to_numeral }
+import ../paint/sprite { Sprite, sprite_of }
+import ../physics/tray { Event, Tray }
+import ../putty/molding { patted }
+import ../putty/shape { Shape }
 
 with test_tabs
 
@@ -75,6 +82,98 @@ test "a die is drawn under its tag, in its own color" {
   under = y + 0.15 * tray.height
   colors = [-14.0, 0.0, 14.0].map(right => tab.color_at(css(".tray canvas"), x + right, under))
   expect colors.any(color => color.b > 150 and color.b > color.r + 80)
+}
+
+fn color_in_tray(tab: BrowserTab, spot: Spot, scale: F64) -> [Int; 3] {
+  color = tab.color_at(css(".tray canvas"), spot.x * scale, spot.y * scale)
+  [color.r, color.g, color.b]
+}
+
+// Reads the canvas, to find the numeral on top of the cube that's under a die's tag.
+fn numeral_under_tag(tab: BrowserTab, die: Die) -> Int {
+  (tray, tag) = (tab.bounding_box(css(".tray")), tab.bounding_box(css(".tag.{die.name}")))
+  scale = tray.width / scene_width
+  center = vec2(tag.x + tag.width / 2.0 - tray.x, tag.y + tag.height / 2.0 - tray.y) / scale
+  ray = overview.ray_through(center + vec2(0.0, 0.13 * scene_height))
+  middle = ray.at(ray.intersect_plane(floor.normal, floor.normal) else panic("it looks down"))
+
+  var samples = List<(Spot, Bool)>()
+  for at in 0..81 {
+    place = vec2(F64(at % 9 - 4), F64(at / 9 - 4)) * 0.13
+    spot = overview.project(middle + vec3(place.x, place.y, 1.0))
+    [red, _, blue] = color_in_tray(tab, spot, scale)
+    samples.push((place, min(red, blue) > 190 or max(red, blue) < 130))
+  }
+
+  // The die may be turned any way, so each numeral gets its best fit of 120.
+  List
+      .filled_by(9, at => at + 1)
+      .max_by(
+        number => List.filled_by(120, step => fit(samples, number, 3.0 * F64(step))).max() else 0
+      )
+    else panic("there are nine")
+}
+
+// How many samples have ink just where a numeral would, if it were turned by this many degrees.
+fn fit(samples: [(Spot, Bool)], number: Int, degrees: F64) -> Int {
+  (sine, cosine) = (degrees.to_radians().sin(), degrees.to_radians().cos())
+  samples.count(((place, is_ink)) => {
+    (across, up) = (place.x * cosine + place.y * sine, place.y * cosine - place.x * sine)
+    (distance_to_numeral(number, across, up) < 0.085) == is_ink
+  })
+}
+
+test "the numeral that's painted on top of each die is the one on its tag" {
+  set_time_limit(120s)
+  tab = open_tray()
+  for _ in 0..3 {
+    tab.click("Toss")
+    shown = settle(tab)
+    expect shown == Die.all.map(die => some(numeral_under_tag(tab, die)))
+  }
+}
+
+test "each die in the tray is drawn with its own shape" {
+  set_time_limit(120s)
+  tab = open_tray()
+  var shapes = [Shape.cube(); 3]
+  for die in Die.all {
+    for _ in 0..6 {
+      tab.click("Pat {die.label}'s {die.numbers[Int(die)]}s flatter")
+      shapes[Int(die)] = patted(shapes[Int(die)], Int(die))
+    }
+  }
+
+  // Nothing is random about the drop that follows a reload, so this can work out how it ends.
+  wait(300ms)
+  tab.reload()
+  wait(4s)
+  var tray = Tray(shapes.map(shape => Frozen.of(shape))), events = List<Event>()
+  while tray.is_moving() { tray.advance(edit events) }
+
+  scale = tab.bounding_box(css(".tray")).width / scene_width
+  for die in Die.all {
+    points = shapes[Int(die)].points.map(point => tray.pieces[Int(die)].body.to_world(point))
+    expect share_painted(tab, sprite_of(die, points, overview), scale) > 0.9
+  }
+}
+
+// The share of a sprite that the tray's canvas agrees with, going by a sample of its pixels.
+fn share_painted(tab: BrowserTab, sprite: Sprite, scale: F64) -> F64 {
+  var tried = 0.0, matched = 0.0
+  for y in 0..sprite.height by 9 {
+    for x in 0..sprite.width by 9 {
+      at = 4 * (y * sprite.width + x)
+      if sprite.pixels[at + 3] == 0 { continue }
+      color = color_in_tray(tab, vec2(F64(sprite.left + x), F64(sprite.top + y)), scale)
+      tried += 1.0
+      if [0, 1, 2].all(part => (color[part] - Int(sprite.pixels[at + part])).abs() < 25) {
+        matched += 1.0
+      }
+    }
+  }
+
+  matched / tried
 }
 
 test "slabs in the tray show their broad faces, until they're molded again" {

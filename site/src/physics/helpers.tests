@@ -1,0 +1,37 @@
+// Plays with the tray as the page does, for the tests that need no browser.
+import random { Rng }
+import vectors { vec3 }
+import ../putty/molding { knocked }
+import ../putty/shape { Shape }
+import ../rules/tally { Round }
+import ./hand { hand_height }
+import ./tray { Event, Tray }
+
+pub data Play { shapes: List<Frozen<Shape>>, tray: Tray, rng: Rng }
+
+pub fn play_with(shapes: [Shape], seed: Int) -> Play {
+  frozen = shapes.map(shape => Frozen.of(shape))
+  Play { shapes: frozen, tray: Tray(frozen), rng: random.new(seed) }
+}
+
+// Throws the dice as Toss and Hurl do, and lets them keep their dents.
+pub fn throw_at(edit play: Play, speed: F64) -> Round {
+  var events = List<Event>()
+  play.tray.hold_at(vec3(-3.6, -1.0, hand_height))
+  for _ in 0..84 { play.tray.advance(edit events) }
+  play.tray.fling(vec3(speed, speed * (0.4 * play.rng.float() - 0.05), 0.0), edit play.rng)
+  loop {
+    events.clear()
+    play.tray.advance(edit events)
+    for event in events {
+      match event {
+        :settled(round) => return round
+        :knock(knock) => if knock.dent() is some(depth) {
+          shape = knocked(play.shapes[Int(knock.die)].value, knock.direction, depth)
+          play.tray.dent(knock.die, shape)
+          play.shapes[Int(knock.die)] = Frozen.of(shape)
+        }
+      }
+    }
+  }
+}
