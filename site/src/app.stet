@@ -42,7 +42,8 @@ view Notes() {
     </p>
     <p>
       <b>"What counts? "</b>
-      "A die has to stop on the felt with one face clearly down. Otherwise it's cocked, and its bouts aren't counted. "
+      "A die has to stop on the felt with one face clearly down, and that face's number has to be the one that shows most from above. "
+      "Otherwise it's cocked, and its bouts aren't counted. "
       "An arrow is dotted while luck could explain its lead. "
       "Reshaping a die clears its odds and both of its arrows."
     </p>

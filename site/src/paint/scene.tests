@@ -1,7 +1,9 @@
-import ../physics/helpers { play_with, throw_at }
+import random
+import ../physics/body { random_vector }
+import ../physics/helpers { Play, play_with, throw_at }
 import ../physics/tray { hurl_speed, toss_speed }
 import ../putty/mesh { mesh }
-import ../putty/molding { pinched }
+import ../putty/molding { pinched, thumbed }
 import ../rules/dice { Face }
 
 const up = vec3(0.0, 0.0, 1.0)
@@ -35,4 +37,80 @@ test "a die is drawn where it lies, with the face that it's counted for on the f
   }
 
   expect counted >= 8
+}
+
+// A slow, plain look at a drawing from straight above, in which what's on top hides what's under
+// it. It counts the spots of a fine grid at which each number's faces are seen.
+fn seen_from_above(points: [Vector]) -> List<Int> {
+  grid = points.map(point => point * 25.0)
+  var highest = Map<(Int, Int), (F64, Int)>()
+  for face in Face.all {
+    for triangle in mesh.faces[Int(face)] {
+      (a, b, c) = (grid[triangle.a.point], grid[triangle.b.point], grid[triangle.c.point])
+      (low, high, area) = (a.min(b).min(c), a.max(b).max(c), (b - a).cross(c - a).z)
+      for y in low.y.ceil().to_int_clamped()..=high.y.floor().to_int_clamped() {
+        for x in low.x.ceil().to_int_clamped()..=high.x.floor().to_int_clamped() {
+          spot = vec3(F64(x), F64(y), 0.0)
+          shares = [(b, c), (c, a), (a, b)].map(((p, q)) => (p - spot).cross(q - spot).z / area)
+          if not shares.all(share => share >= 0.0) { continue }
+          height = a.z * shares[0] + b.z * shares[1] + c.z * shares[2]
+          edit best = highest.get_or_insert((x, y), (height, face.axis))
+          if height > best.0 { best = (height, face.axis) }
+        }
+      }
+    }
+  }
+
+  [0, 1, 2].map(axis => highest.count((_, top) => top.1 == axis))
+}
+
+// Tosses the dice, checks what each counted one shows, and returns how many counted.
+fn toss_and_look(edit play: Play, tosses: Int) -> Int {
+  var counted = 0
+  for _ in 0..tosses {
+    round = throw_at(edit play, toss_speed)
+    for at, piece in play.tray.pieces {
+      some(:on(face)) = round.landings[at] else continue
+      seen = seen_from_above(points_of(piece, play.shapes[at].value))
+      expect seen.max() == seen[face.axis]
+      counted += 1
+    }
+  }
+
+  counted
+}
+
+test "a battered die that counts shows more of its number than of any other" {
+  set_time_limit(120s)
+  var counted = 0
+  for seed in 0..20 {
+    var play = play_with([Shape.cube(); 3], seed)
+    for _ in 0..6 { _ = throw_at(edit play, hurl_speed) }
+    counted += toss_and_look(edit play, 10)
+  }
+
+  // Most of the 600 landings still count.
+  expect counted >= 360
+}
+
+test "a die that's been pinched and thumbed at random shows its number too" {
+  set_time_limit(120s)
+  var counted = 0
+  for seed in 0..8 {
+    var rng = random.new(seed), shapes = [Shape.cube(); 3]
+    for edit shape in shapes {
+      for _ in 0..5 {
+        grip = shape.points[rng.below(shape.points.size)]
+        shape = pinched(shape, Face.all[rng.below(6)], grip, 0.3 * rng.normal())
+        spot = shape.points[rng.below(shape.points.size)]
+        shape = thumbed(shape, spot, random_vector(edit rng) * 0.5)
+      }
+    }
+
+    var play = play_with(shapes, seed)
+    counted += toss_and_look(edit play, 10)
+  }
+
+  // Most of the 240 landings still count.
+  expect counted >= 180
 }

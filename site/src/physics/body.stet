@@ -174,7 +174,8 @@ pub fn Body.landing(self, solid: Solid) -> Landing {
     tilts[face] = space.angle_between(normal, down).to_degrees()
   }
 
-  Rest { is_still: @is_still(), is_on_floor: @touching(solid, floor) is not none, tilts }.landing()
+  is_on_floor = @touching(solid, floor) is not none
+  Rest { is_still: @is_still(), is_on_floor, tilts, view: solid.view_from(-down) }.landing()
 }
 
 pub fn random_vector(edit rng: Rng) -> Vector { vec3(rng.normal(), rng.normal(), rng.normal()) }

@@ -36,7 +36,12 @@ test "a slab lands on its broad faces, and a bar never on its ends" {
 
 test "a wedge can stand on its thick end, but not on its thin one" {
   wedge = outcomes(pinched(Shape.cube(), :top, vec3(0.8, 0.0, 1.0), 0.7), 200)
-  expect wedge[0] == 0 and wedge[1] >= 15
+
+  // One this sharp shows mostly its sloping faces when it does, so it's cocked.
+  expect wedge[0] == 0 and wedge[1] == 0 and wedge[6] >= 15
+
+  blunt = outcomes(pinched(Shape.cube(), :top, vec3(0.8, 0.0, 1.0), 0.45), 200)
+  expect blunt[1] >= 15 and blunt[6] <= 5
 }
 
 test "a die can't lie on a face that has a large lump" {

@@ -16,6 +16,8 @@ pub data Solid {
   radius: F64,
   inverse_inertia: Matrix,
   face_normals: List<Vector>,
+  // For each face, the way that each of its triangles looks, as a vector as long as its area.
+  facings: List<List<Vector>>,
 }
 
 pub fn Solid.of(shape: Shape) -> Solid {
@@ -24,6 +26,7 @@ pub fn Solid.of(shape: Shape) -> Solid {
     radius: shape.points.map(point => point.length()).max() else 0.0,
     inverse_inertia: inertia_of(shape).inverse() else panic("a shape has volume"),
     face_normals: Face.all.map(face => shape.normal_of(face)),
+    facings: mesh.faces.map(triangles => triangles.map(triangle => triangle.facing(shape.points))),
   }
 }
 
@@ -34,6 +37,16 @@ pub fn Solid.reach(self, direction: Vector) -> F64 {
   var furthest = 0.0
   for foot in @feet { furthest = max(furthest, foot.dot(direction)) }
   furthest
+}
+
+// The area that each number's two faces turn toward someone far away along a unit vector.
+pub fn Solid.view_from(self, direction: Vector) -> [F64; 3] {
+  var areas = [0.0; 3]
+  for face in Face.all {
+    for facing in @facings[Int(face)] { areas[face.axis] += max(0.0, facing.dot(direction)) }
+  }
+
+  areas
 }
 
 // The matrix that takes v to a times b·v.

@@ -26,8 +26,8 @@ pub fn Face.opposite(self) -> Face {
   Face.all[Int(self) ^ 1]
 }
 
-// Opposite faces carry the same number. So even a wedge, whose top isn't level, shows the number of
-// the face that it rests on.
+// Opposite faces carry the same number. So even a wedge, whose top isn't level, can show the number
+// of the face that it rests on.
 pub fn Die.number_on(self, face: Face) -> Int { @numbers[face.axis] }
 
 // The die that this one tends to beat while both are cubes.

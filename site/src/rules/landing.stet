@@ -1,5 +1,5 @@
 // Decides whether a throw counts.
-import ./dice { Face }
+import ./dice { Axis, Face }
 
 // A die lies on a face if that face is within this many degrees of flat on the floor.
 pub const steepest_lie = 20.0
@@ -8,8 +8,9 @@ pub const steepest_lie = 20.0
 pub const nearest_rival = 45.0
 
 // How a die was found at the end of its throw. `tilts` has each face's angle from the floor in
-// degrees, in the order of `Face.all`.
-pub data Rest { is_still: Bool, is_on_floor: Bool, tilts: [F64; 6] }
+// degrees, in the order of `Face.all`. `view` has the area that each of the die's numbers turns
+// upward, by axis.
+pub data Rest { is_still: Bool, is_on_floor: Bool, tilts: [F64; 6], view: [F64; 3] }
 
 // A die that hasn't settled clearly on one face is cocked, and its throw doesn't count.
 pub type Landing = on(Face) | cocked
@@ -19,6 +20,7 @@ spec fn is_clearly_on(rest: Rest, face: Face) -> Bool {
     and rest.is_on_floor
     and rest.tilts[Int(face)] <= 20.0
     and every other: Face { other == face or rest.tilts[Int(other)] >= 45.0 }
+    and every axis: Axis { axis == face.axis or rest.view[axis] < rest.view[face.axis] }
 }
 
 pub fn Rest.landing(self) -> Landing {
@@ -32,8 +34,16 @@ pub fn Rest.landing(self) -> Landing {
     }
   }
 
+  // Nobody who looks down on a die sees more of another number than of the one that it's given.
+  claim if result is :on(face) {
+    every area in @view { not (area > @view[face.axis]) }
+  }
+
   if not @is_still or not @is_on_floor { return :cocked }
   face = Face.all.first_where(face => @tilts[Int(face)] <= steepest_lie) else return :cocked
   is_clear = Face.all.all(other => other == face or @tilts[Int(other)] >= nearest_rival)
-  if is_clear { :on(face) } else { :cocked }
+
+  // A battered die can lie flat on one number while another has spread over its top.
+  is_shown = [0, 1, 2].all(axis => axis == face.axis or @view[axis] < @view[face.axis])
+  if is_clear and is_shown { :on(face) } else { :cocked }
 }

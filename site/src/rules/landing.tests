@@ -1,4 +1,9 @@
-fn resting(tilts: [F64; 6]) -> Rest { Rest { is_still: true, is_on_floor: true, tilts } }
+// The number of the flattest face fills the view.
+fn resting(tilts: [F64; 6]) -> Rest {
+  var view = [0.0; 3]
+  if Face.all.first_where(face => tilts[Int(face)] < 30.0) is some(face) { view[face.axis] = 4.0 }
+  Rest { is_still: true, is_on_floor: true, tilts, view }
+}
 
 test "a die that lies flat counts" {
   expect resting([90.0, 90.0, 90.0, 90.0, 180.0, 0.0]).landing() == :on(:bottom)
@@ -20,4 +25,10 @@ test "a fraction of a degree too far is cocked, and so is a tilt that couldn't b
   expect resting([20.01, 160.0, 70.0, 110.0, 90.0, 90.0]).landing() == :cocked
   expect resting([10.0, 170.0, 44.99, 135.0, 90.0, 90.0]).landing() == :cocked
   expect resting([0.0, 180.0, F64.nan(), 90.0, 90.0, 90.0]).landing() == :cocked
+}
+
+test "a die is cocked if another number fills as much of the view from above" {
+  flat = resting([90.0, 90.0, 90.0, 90.0, 180.0, 0.0])
+  expect Rest { ..flat, view: [1.9, 1.9, 2.0] }.landing() == :on(:bottom)
+  expect Rest { ..flat, view: each([2.1, 0.0, 2.0], [0.0, 2.0, 2.0]) }.landing() == :cocked
 }
