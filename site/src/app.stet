@@ -45,7 +45,8 @@ view Notes() {
       "A die has to stop on the felt with one face clearly down, and that face's number has to be the one that shows most from above. "
       "Otherwise it's cocked, and its bouts aren't counted. "
       "An arrow is dotted while luck could explain its lead. "
-      "Reshaping a die clears its odds and both of its arrows."
+      "Reshaping a die clears its odds and both of its arrows. "
+      "The copies roll on an open floor. The tray's walls cut a roll short, so a squashed die is less loaded there."
     </p>
     <p>
       <b>"No mouse? "</b>

@@ -4,7 +4,7 @@ import random { Rng }
 import vectors { vec3 }
 import ../rules/landing { Landing }
 import ../rules/tally { Round }
-import ./body { Body, floor, longest_throw, random_turn, random_vector, tick }
+import ./body { Body, random_turn, random_vector }
 import ./solid { Solid }
 
 export fn throw_rounds(solids: [Solid], count: Size, seed: Int) -> List<Round> {
@@ -26,16 +26,6 @@ fn throw_copy(solid: Solid, edit rng: Rng) -> Landing {
     angular_momentum: random_vector(edit rng) * 4.0,
   }
 
-  roll_out(edit body, solid)
+  body.roll_out(solid)
   body.landing(solid)
-}
-
-// Lets a die roll until it's still, or its time is up.
-fn roll_out(edit body: Body, solid: Solid) {
-  var seconds = 0.0
-  while seconds < longest_throw and not body.is_still() {
-    if body.touching(solid, floor) is some(contact) { body.rebound(solid, contact) }
-    body.fall(solid)
-    seconds += tick
-  }
 }

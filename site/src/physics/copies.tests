@@ -1,7 +1,9 @@
-import ../putty/molding { pinched, thumbed }
+import ../putty/molding { patted, pinched, thumbed }
 import ../putty/shape { Shape }
 import ../rules/dice { Die }
 import ./body { Turn }
+import ./helpers { play_with, throw_at }
+import ./tray { toss_speed }
 
 const up = vec3(0.0, 0.0, 1.0)
 
@@ -67,9 +69,40 @@ test "a cube's inertia is a little under a box's, the same about every axis" {
 test "a copy that's still moving after six seconds is cocked" {
   solid = Solid.of(Shape.cube())
   var body = Body { position: up * 5000.0, turn: Turn.identity() }
-  roll_out(edit body, solid)
+  body.roll_out(solid)
 
   // It has been falling all along, and gains a speed of 70 in each second.
   expect (body.velocity.z / -70.0).is_near(6.0, 0.005)
   expect body.landing(solid) == :cocked
+}
+
+fn patted_cube(times: Int) -> Shape {
+  var shape = Shape.cube()
+  for _ in 0..times { shape = patted(shape, 2) }
+  shape
+}
+
+// Of the landings that count, the percentage that are on the top or the bottom.
+fn upright_share(rounds: [Round]) -> F64 {
+  landings = rounds.flat_map(round => round.landings.list())
+  upright = landings.count(landing => landing is some(:on(:top | :bottom)))
+  100.0 * F64(upright) / F64(landings.count(landing => landing is some(:on(_))))
+}
+
+// README.md gives these figures. A share of 1,500 landings has a standard deviation of up to 1.3.
+test "a squashed die leans the same way in the tray as its copies do, but less" {
+  set_time_limit(120s)
+  (shape, of_copies, in_tray) = match each(0..6) {
+    0 => (Shape.cube(), 33.3, 33.3)
+    1 => (patted_cube(3), 59.0, 48.0)
+    2 => (patted_cube(5), 74.0, 57.0)
+    3 => (patted_cube(10), 92.0, 81.0)
+    4 => (pinched(Shape.cube(), :top, up, -0.2), 10.0, 20.0)
+    else => (pinched(Shape.cube(), :top, vec3(0.8, 0.0, 1.0), 0.45), 68.0, 58.0)
+  }
+
+  var play = play_with([shape; 3], 1), tosses = List<Round>()
+  for _ in 0..500 { tosses.push(throw_at(edit play, toss_speed)) }
+  expect upright_share(tosses).is_near(in_tray, 4.0)
+  expect upright_share(throw_rounds([Solid.of(shape); 3], 500, 1)).is_near(of_copies, 4.0)
 }

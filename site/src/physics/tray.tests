@@ -1,5 +1,6 @@
 import ../putty/molding { knocked, pinched, thumbed }
 import ../rules/dice { Face }
+import ./body { random_turn }
 
 const up = vec3(0.0, 0.0, 1.0)
 
@@ -131,4 +132,25 @@ test "a throw waits six seconds for a die that's still moving, and then counts t
   tray.start(:thrown)
   expect tray.run(5.99).is_empty()
   expect rounds_in(tray.run(0.03)) == [Round { landings: [:on(:bottom), :cocked, :on(:bottom)] }]
+}
+
+// A die in the tray jiggles and a copy doesn't, so this also shows that a jiggle changes nothing.
+test "a die that meets no wall and no other die lands just as a copy would" {
+  var rng = random.new(each(0..10))
+  var tray = tray_of(pinched(Shape.cube(), :top, vec3(0.8, 0.0, 1.0), 0.4))
+  tray.pieces[0].body.position = vec3(-5.4, -3.8, 1.0)
+  tray.pieces[2].body.position = vec3(5.4, -3.8, 1.0)
+  _ = tray.run(3.0)
+
+  var body = Body { position: up * 2.0, turn: random_turn(edit rng), velocity: up * -4.0 }
+  body.angular_momentum = random_vector(edit rng)
+  tray.pieces[1].body = body
+  tray.start(:thrown)
+  events = tray.run(longest_throw + 0.1)
+  expect events.any(event => event is :knock(knock) and knock.die == :honey)
+
+  solid = tray.pieces[1].solid
+  body.roll_out(solid)
+  expect (tray.pieces[1].body.position - body.position).length() < 1e-9
+  expect rounds_in(events).map(round => round.of(:honey)) == [body.landing(solid)]
 }
