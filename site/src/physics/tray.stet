@@ -68,6 +68,8 @@ pub fn Tray.is_moving(self) -> Bool {
 
 // Scoops up the dice, or moves the hand that has them. A throw that was under way is abandoned.
 pub fn Tray.hold_at(edit self, place: Vector) {
+  claim @phase is :held(_)
+
   hand = if @phase is :held(holding) { Hand { ..holding, place } } else { Hand(place) }
   @phase = :held(hand)
 }
@@ -93,7 +95,11 @@ pub fn Tray.fling(edit self, velocity: Vector, edit rng: Rng) {
 }
 
 // Lets the dice come to rest without counting how they land.
-pub fn Tray.drop(edit self) { @start(:shifting) }
+pub fn Tray.drop(edit self) {
+  claim @phase == :shifting
+
+  @start(:shifting)
+}
 
 fn Tray.start(edit self, phase: Phase) {
   (@phase, @seconds) = (phase, 0.0)
@@ -108,12 +114,27 @@ pub fn Tray.dent(edit self, die: Die, shape: Shape) {
 
 // Gives a die a shape that was molded by hand, which spoils a throw that's under way.
 pub fn Tray.remold(edit self, die: Die, shape: Shape) {
+  claim @phase != :thrown
+
   @dent(die, shape)
   if @phase is not :held(_) { @drop() }
 }
 
+spec fn verdicts_in(events: [Event]) -> Int { events.count(event => event is :settled(_)) }
+
 // Moves on by one tick, and adds what happened to `events`.
 pub fn Tray.advance(edit self, edit events: List<Event>) {
+  // A throw is read once, as it ends, and dice that weren't thrown are never read.
+  spec was_thrown = (old @phase) is :thrown
+  claim verdicts_in(events) - verdicts_in(old events)
+    == if was_thrown and @phase is :resting { 1 } else { 0 }
+  claim if was_thrown { @phase is :thrown | :resting } else { @phase is not :thrown }
+
+  // It ends when all the dice are still, or after six seconds.
+  claim if was_thrown {
+    (@phase is :resting) == (@seconds >= 6.0 or @pieces.all(piece => piece.body.stillness >= 0.25))
+  }
+
   for edit piece in @pieces {
     piece.jiggle.advance(tick)
     piece.last_bump *= 0.97
@@ -146,6 +167,8 @@ fn Tray.move_pieces(edit self) {
 }
 
 fn Tray.bounce(edit self, die: Die, plane: Plane, edit events: List<Event>) {
+  claim verdicts_in(events) == verdicts_in(old events) and identical(@phase, old @phase)
+
   edit piece = @pieces[Int(die)]
   contact = piece.body.touching(piece.solid, plane) else return
   speed = -piece.body.velocity.dot(contact.normal)
@@ -155,6 +178,8 @@ fn Tray.bounce(edit self, die: Die, plane: Plane, edit events: List<Event>) {
 
 // Each pair comes here both ways round, and gets part of its push from each.
 fn Tray.collide(edit self, die: Die, other: Die, edit events: List<Event>) {
+  claim verdicts_in(events) == verdicts_in(old events) and identical(@phase, old @phase)
+
   (ours, theirs) = (@pieces[Int(die)], @pieces[Int(other)])
   contact = ours.touching(theirs) else return
   speed = (theirs.body.velocity - ours.body.velocity).dot(contact.normal)
