@@ -1,8 +1,11 @@
 import test_tabs { css, open_tab, role, wait }
+import vectors { vec3 }
 import ./helpers {
-  beside, bouts, covers, drag, odds, past_the_cube, point_at, scores, top, top_edge, verdict,
-  wait_for_the_copies,
+  beside, bouts, covers, drag, odds, past_the_cube, point_at, reload_with, scores, top, top_edge,
+  verdict, wait_for_the_copies,
 }
+import ./putty/molding { pinched }
+import ./putty/shape { Shape }
 
 with test_tabs
 
@@ -144,6 +147,56 @@ test "saved shapes that aren't sound come back as cubes" {
   tab.store(:local, "shapes", each(`{"dice":[[{"x":1,"y":2,"z":3}],[]]}`, "not even JSON"))
   tab.reload()
   expect covers(tab, "Coral", top) and tab.is_disabled("Cubes again")
+}
+
+test "a saved die that's inside out comes back as a cube, and the others keep their shapes" {
+  set_time_limit(120s)
+  up = vec3(0.0, 0.0, 1.0)
+  slab = pinched(Shape.cube(), :top, up, 0.65).points
+  tab = open_tab("/")
+  reload_with(tab, [slab, slab.map(point => -point), slab])
+  expect ["Coral", "Honey", "Sky"].map(die => covers(tab, die, past_the_cube))
+    == [true, false, true]
+}
+
+test "of two tabs, the one that last reshaped a die decides which shapes are kept" {
+  set_time_limit(120s)
+  (first, second) = (open_tab("/"), open_tab("/"))
+  drag(first, "Coral", top, 0.0, 70.0)
+  wait(100ms)
+  drag(second, "Honey", top, 0.0, 70.0)
+  wait(300ms)
+  expect covers(first, "Coral", past_the_cube) and not covers(first, "Honey", past_the_cube)
+
+  // A tab that's only looked at saves nothing, even if it was opened before the last save.
+  drag(second, "Sky", top, 0.0, 70.0)
+  wait(100ms)
+  first.reload()
+  wait(400ms)
+  first.reload()
+  expect ["Coral", "Honey", "Sky"].map(die => covers(first, die, past_the_cube))
+    == [false, true, true]
+}
+
+test "an arrow is dotted for as long as luck could explain its lead, even to the end" {
+  set_time_limit(120s)
+  tab = open_tab("/")
+  tab.set_frame_rate(10)
+
+  // A Honey that shows 1 a quarter of the time is an even match for Coral.
+  for _ in 0..2 { tab.click("Pat Honey's 8s flatter") }
+  for _ in 0..20 {
+    wait(200ms)
+    for at, (wins, losses) in scores(tab) {
+      is_luck = F64(wins - losses) <= 3.0 * F64(wins + losses).sqrt()
+      expect tab.count(css("svg > g:nth-child({at + 1}) .arrow.unsure"))
+        == if is_luck { 1 } else { 0 }
+      expect tab.texts(css(".score span"))[at].contains("≈") == is_luck
+    }
+  }
+
+  wait_for_the_copies(tab)
+  expect verdict(tab) == "Too close to call" and tab.count(css(".arrow.unsure")) == 1
 }
 
 test "the page fits a phone, and no score covers a die's odds" {

@@ -1,5 +1,8 @@
 // Steps and questions that the page's tests share.
+import json
 import test_tabs { BrowserTab, becomes_true, css, role }
+import ./paint/sprite { Sprite }
+import ./putty/mesh { Vector }
 
 pub fn verdict(tab: BrowserTab) -> Text { tab.texts(css(".verdict h2")).join("") }
 
@@ -48,4 +51,31 @@ pub fn bouts(tab: BrowserTab) -> List<Int> { scores(tab).map(((wins, losses)) =>
 
 pub fn odds(tab: BrowserTab, die: Str) -> List<Int> {
   tab.texts(css(".seat.{die} .odds span")).map(text => text.replace("%", "").to_int() else -1)
+}
+
+// Reloads the page as if it had saved dice with these points.
+pub fn reload_with(tab: BrowserTab, dice: [List<Vector>]) {
+  tab.store(:local, "shapes", "\{\"dice\":{json.encode(dice.list())}}")
+  tab.reload()
+}
+
+// The share of a sprite that a canvas agrees with, going by a sample of its pixels. The sprite was
+// painted for a picture that's `width` wide.
+pub fn share_painted(tab: BrowserTab, canvas: Str, width: F64, sprite: Sprite) -> F64 {
+  scale = tab.bounding_box(canvas).width / width
+  var tried = 0.0, matched = 0.0
+  for y in 0..sprite.height by 9 {
+    for x in 0..sprite.width by 9 {
+      at = 4 * (y * sprite.width + x)
+      if sprite.pixels[at + 3] == 0 { continue }
+      color = tab.color_at(canvas, F64(sprite.left + x) * scale, F64(sprite.top + y) * scale)
+      parts = [(color.r, 0), (color.g, 1), (color.b, 2)]
+      tried += 1.0
+      if parts.all(((seen, part)) => (seen - Int(sprite.pixels[at + part])).abs() < 25) {
+        matched += 1.0
+      }
+    }
+  }
+
+  matched / tried
 }

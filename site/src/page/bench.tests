@@ -1,5 +1,7 @@
 import test_tabs { BrowserTab, css, open_tab, role, wait }
-import ../helpers { covers, drag, odds, past_the_cube, top }
+import ../helpers { covers, drag, odds, past_the_cube, share_painted, top }
+import ../paint/sprite { sprite_of }
+import ./handling { close_up }
 
 with test_tabs
 
@@ -76,4 +78,11 @@ test "a pinch that only slides across a face leaves the die as it was" {
   tab = open_tab("/")
   drag(tab, "Coral", top, 40.0, 0.0)
   expect tab.is_disabled("Cubes again") and tab.is_disabled("Undo")
+}
+
+test "a die's close-up is turned the way that a grip takes it to be" {
+  set_time_limit(120s)
+  tab = open_tab("/")
+  sprite = sprite_of(:honey, Shape.cube().points.map(point => first_turn.rotate(point)), close_up)
+  expect share_painted(tab, role(:img, "The Honey die"), picture_size, sprite) > 0.9
 }

@@ -17,3 +17,15 @@ test "a puzzle is solved once the copies are all in, and stays solved" {
   tab.reload()
   expect tab.is_visible("1 of 5 solved")
 }
+
+test "solving a puzzle keeps one that another tab has solved meanwhile" {
+  set_time_limit(120s)
+  tab = open_tab("/")
+  tab.set_frame_rate(10)
+  drag(tab, "Coral", top, 0.0, 70.0)
+  wait(1s)
+  tab.store(:local, "solved", `{"names":["kingmaker"]}`)
+  wait_for_the_copies(tab)
+  tab.reload()
+  expect tab.texts(css(".solved h3")) == ["Loaded (solved)", "Kingmaker (solved)"]
+}

@@ -1,11 +1,12 @@
 import test_tabs { BrowserTab, becomes_true, css, open_tab, role, wait }
 import vectors { vec3 }
-import ../helpers { bouts, drag, top }
+import ../helpers { bouts, drag, reload_with, share_painted, top }
 import ../paint/camera { Spot }
 import ../paint/numerals { distance_to_numeral }
-import ../paint/sprite { Sprite, sprite_of }
+import ../paint/sprite { sprite_of }
 import ../physics/tray { Event, Tray }
-import ../putty/molding { patted }
+import ../putty/mesh { mesh }
+import ../putty/molding { patted, thumbed }
 import ../putty/shape { Shape }
 
 with test_tabs
@@ -84,11 +85,6 @@ test "a die is drawn under its tag, in its own color" {
   expect colors.any(color => color.b > 150 and color.b > color.r + 80)
 }
 
-fn color_in_tray(tab: BrowserTab, spot: Spot, scale: F64) -> [Int; 3] {
-  color = tab.color_at(css(".tray canvas"), spot.x * scale, spot.y * scale)
-  [color.r, color.g, color.b]
-}
-
 // Reads the canvas, to find the numeral on top of the cube that's under a die's tag.
 fn numeral_under_tag(tab: BrowserTab, die: Die) -> Int {
   (tray, tag) = (tab.bounding_box(css(".tray")), tab.bounding_box(css(".tag.{die.name}")))
@@ -101,8 +97,8 @@ fn numeral_under_tag(tab: BrowserTab, die: Die) -> Int {
   for at in 0..81 {
     place = vec2(F64(at % 9 - 4), F64(at / 9 - 4)) * 0.13
     spot = overview.project(middle + vec3(place.x, place.y, 1.0))
-    [red, _, blue] = color_in_tray(tab, spot, scale)
-    samples.push((place, min(red, blue) > 190 or max(red, blue) < 130))
+    color = tab.color_at(css(".tray canvas"), spot.x * scale, spot.y * scale)
+    samples.push((place, min(color.r, color.b) > 190 or max(color.r, color.b) < 130))
   }
 
   // The die may be turned any way, so each numeral gets its best fit of 120.
@@ -135,45 +131,23 @@ test "the numeral that's painted on top of each die is the one on its tag" {
 
 test "each die in the tray is drawn with its own shape" {
   set_time_limit(120s)
-  tab = open_tray()
   var shapes = [Shape.cube(); 3]
-  for die in Die.all {
-    for _ in 0..6 {
-      tab.click("Pat {die.label}'s {die.numbers[Int(die)]}s flatter")
-      shapes[Int(die)] = patted(shapes[Int(die)], Int(die))
-    }
+  for axis, edit shape in shapes {
+    for _ in 0..6 { shape = patted(shape, axis) }
   }
 
   // Nothing is random about the drop that follows a reload, so this can work out how it ends.
-  wait(300ms)
-  tab.reload()
+  tab = open_tray()
+  reload_with(tab, shapes.map(shape => shape.points))
   wait(4s)
   var tray = Tray(shapes.map(shape => Frozen.of(shape))), events = List<Event>()
   while tray.is_moving() { tray.advance(edit events) }
 
-  scale = tab.bounding_box(css(".tray")).width / scene_width
   for die in Die.all {
     points = shapes[Int(die)].points.map(point => tray.pieces[Int(die)].body.to_world(point))
-    expect share_painted(tab, sprite_of(die, points, overview), scale) > 0.9
+    expect share_painted(tab, css(".tray canvas"), scene_width, sprite_of(die, points, overview))
+      > 0.9
   }
-}
-
-// The share of a sprite that the tray's canvas agrees with, going by a sample of its pixels.
-fn share_painted(tab: BrowserTab, sprite: Sprite, scale: F64) -> F64 {
-  var tried = 0.0, matched = 0.0
-  for y in 0..sprite.height by 9 {
-    for x in 0..sprite.width by 9 {
-      at = 4 * (y * sprite.width + x)
-      if sprite.pixels[at + 3] == 0 { continue }
-      color = color_in_tray(tab, vec2(F64(sprite.left + x), F64(sprite.top + y)), scale)
-      tried += 1.0
-      if [0, 1, 2].all(part => (color[part] - Int(sprite.pixels[at + part])).abs() < 25) {
-        matched += 1.0
-      }
-    }
-  }
-
-  matched / tried
 }
 
 test "slabs in the tray show their broad faces, until they're molded again" {
@@ -251,4 +225,47 @@ test "the sound can be turned off, and stays off" {
   tab.click("Sound")
   tab.reload()
   expect tab.attribute("Sound", "aria-pressed") == "false"
+}
+
+// Checks the page's word on the last throw, and returns the records that this throw alone makes.
+fn check_bouts(tab: BrowserTab, shown: [Int?]) -> List<Text> {
+  Die.all.map(die => {
+    rival = die.next()
+    (bout, record) = match (shown[Int(die)], shown[Int(rival)]) {
+      (some(ours), some(theirs)) if ours > theirs => ("{die.label} wins", "1–0")
+      (some(_), some(_)) => ("{rival.label} wins", "0–1")
+      else => ("doesn't count", "0–0")
+    }
+
+    expect tab.texts(css(".results small"))[Int(die)] == bout
+    "{die.label} {record} {rival.label}"
+  })
+}
+
+test "a cocked die is tagged so, and neither of its bouts counts" {
+  set_time_limit(120s)
+  corner = vec3(0.87, 0.87, 0.87)
+  hollowed = thumbed(thumbed(Shape.cube(), corner, corner * -0.6), -corner, corner * 0.6)
+  tab = open_tray()
+  for _ in 0..8 {
+    reload_with(tab, [mesh.cube, hollowed.points, mesh.cube])
+    tab.click("Toss")
+    shown = settle(tab)
+    expect records(tab) == check_bouts(tab, shown)
+    if shown[1] is none { break }
+  }
+
+  expect tab.texts(css(".tag.honey.cocked")) == ["cocked"]
+}
+
+test "a throw that dents the dice clears the throws before it, and is counted itself" {
+  set_time_limit(120s)
+  tab = open_tray()
+  tab.click("Toss")
+  _ = settle(tab)
+  expect records(tab) != no_throws
+  tab.click("Hurl")
+  shown = settle(tab)
+  expect tab.has_text(css(".news"), "All three were dented")
+  expect records(tab) == check_bouts(tab, shown) and records(tab) != no_throws
 }
