@@ -49,6 +49,10 @@ spec fn winning_pairs(die: Die, rival: Die) -> Int {
 claim every die: Die { winning_pairs(die, die.next()) == 20 }
 claim every die: Die { die.next() != die and die.previous().next() == die }
 
+claim every die: Die {
+  every face: Face { die.number_on(face) == die.number_on(face.opposite()) }
+}
+
 // Two dice never tie.
 claim every die: Die {
   every face: Face {

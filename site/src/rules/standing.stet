@@ -37,6 +37,13 @@ pub fn standing_of(tally: Tally) -> Standing {
     }
   }
 
+  // A die that loses to both is passed over only to announce a champion.
+  claim every die: Die {
+    if is_beating(tally, die.next(), die) and is_beating(tally, die.previous(), die) {
+      result == :underdog(die) or result is :champion(_)
+    }
+  }
+
   match (tally.duel_of(:coral).lead(), tally.duel_of(:honey).lead(), tally.duel_of(:sky).lead()) {
     (:ahead, :ahead, :ahead) => :circle
     (:behind, :behind, :behind) => :reversed

@@ -124,6 +124,11 @@ fn Tally.record_die(edit self, round: Round, die: Die) {
 
 // Which of `die` and the next one won a bout, if it counts.
 pub fn winner(die: Die, ours: Landing, theirs: Landing) -> Die? {
+  claim (result is none) == (ours == :cocked or theirs == :cocked)
+  claim if ours is :on(a) and theirs is :on(b) {
+    result == some(if die.number_on(a) < die.next().number_on(b) { die.next() } else { die })
+  }
+
   (:on(our_face), :on(their_face)) = (ours, theirs) else return none
   if die.number_on(our_face) > die.next().number_on(their_face) { die } else { die.next() }
 }
