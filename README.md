@@ -13,22 +13,53 @@ It's written in Stet, whose pages are experimental, and has been tried only in C
     stet prove
     stet release        # writes the site to site/dist
 
+## Open questions
+
+- **Should a sharp wedge count when it stands on its thick end?** It lies flat, but from above it shows mostly the number on its sloping faces. It's cocked, so that a die is never given a number other than the one that it shows. A blunt wedge counts.
+- **Should the arrows foretell the tray?** They go by the copies, which are more loaded than the same die is in the tray, by up to about 18 points (see below). Giving the copies walls should narrow that, but would change every puzzle's odds.
+
 ## The rules that it keeps
 
-**Every die keeps its six numbers.** A number belongs to a face, and bending only moves a face's points. Opposite faces have the same number, so even a wedge shows the number that it rests on.
-- Proved: by pairs of faces, each die beats the next 20 times in 36, and two dice never tie.
-- Checked whenever a shape is made or loaded: no face is crushed or folded over. The putty stiffens first. It's proved that no shape can skip this check, and the check itself is only tested.
-- Tested: each face is painted with its own numeral, on a cube and on a wedge.
+**Every die keeps its six numbers.** A number belongs to a face, and bending only moves a face's points.
+- Proved: opposite faces have the same number. By pairs of faces, each die beats the next 20 times in 36, and two dice never tie.
+- Checked whenever a shape is made or loaded: no face is crushed or folded over. The putty stiffens first, and a saved die that fails comes back as a cube. It's proved that every shape has passed this check, and what that means: each face has an area of at least 0.8, where a cube's is about 3.5, and each of its triangles looks away from the die's middle.
+- Tested: the triangles close up into one surface, each numeral looks like its number, and each face is painted with its own, on a cube and on a wedge.
 
-**A throw counts only when the die has settled clearly on one face.** It has to be still and touching the felt, with one face within 20° of flat and every other at least 45° from it. Otherwise it's cocked, as is a die that's still moving after six seconds.
+**A throw counts only when the die has settled clearly on one face.** It has to be still and touching the felt, with one face within 20° of flat and every other at least 45° from it. It also has to show the number that it rests on, which means that it turns more of that number's two faces upward than of any other's. Otherwise it's cocked, as is a die that's still moving after six seconds.
 - Proved: a die is given a number exactly when those measurements say so. A bout is won by the higher number, and only if both dice have one.
-- Tested: the physics, and the measurements that it takes.
+- Proved: a die is still once it has gone a quarter of a second at under 0.08 half widths and 0.08 radians a second. A faster moment starts that wait again.
+- Proved: the tray reads a throw once, as soon as all three dice are still or six seconds are up. Scooping, dropping or remolding the dice ends a throw unread.
+- Tested: the physics, the measurements that it takes, and the copies' six seconds.
+- Tested: a die in the tray is drawn with its own shape, as it landed, and the numeral on top of a cube is the one on its tag. Seen from straight above, battered and molded dice that count show more of their number than of any other. The rule itself doesn't allow for an overhang that hides part of a face, and the page's camera looks from 60° above the felt, where a near side shows too.
 
 **Reshaping a die clears every tally made with its old shape.** That's its own odds and its two duels, for the copies and for your own throws, whether it was molded, dented or changed by Undo. The duel between the other two stands.
 - Proved: reshaping clears just those tallies. A throw that's marked as made with an older shape adds nothing to that die's tallies, and one with the current shapes is counted.
-- Tested: the page marks each throw with the right shapes, and shows what was tallied.
+- Tested: the page marks each throw with the right shapes, rolls those shapes in the tray, and shows what was tallied.
 
-**An arrow is solid only when luck can't well explain its lead,** which is taken to be three standard deviations. It's proved that a lead is called by that rule, that a circle, a champion or a die that loses to both is announced only if the leads say so, and that no puzzle is solved before each duel has had 4,000 bouts, void ones included. It's tested that each puzzle can be solved. Nothing about the drawing is proved, and the sound isn't tested beyond its switch.
+**An arrow is solid only when luck can't well explain its lead,** which is taken to be three standard deviations.
+- Proved: a lead is called by that rule. A circle or a champion is found exactly when the leads say so, and so is a die that loses to both, unless there's a champion to name.
+- Tested: the arrows and the headline show what was found, and a cube's copies are fair. Nothing checks that one batch of copies is independent of the next.
+
+**A puzzle is solved when the copies do what its card asks,** once each duel has had 4,000 bouts, void ones included. Percentages are compared as the page shows them, so 89.5% is 90%. Cocked throws are left out of Loaded's and Tight circle's.
+- Proved: each puzzle's goal is met exactly then, and a percentage is rounded to the nearest.
+- Tested: each puzzle can be solved, and the page remembers those that were.
+
+Nothing about the drawing or the page's handlers is proved, and the sound isn't tested beyond its switch.
+
+## How the copies differ from the tray
+
+A copy rolls out on an open floor. In the tray a wall cuts the roll short, so a die has less chance to find its broadest face. A squashed die leans the same way in both, but less in the tray. This is how often one pair of faces came up, of 3,000 to 6,000 landings each way:
+
+| The pair of faces | Copies | Toss |
+|-|-:|-:|
+| Any on a cube | 33% | 33% |
+| Patted three times | 59% | 48% |
+| Patted five times | 74% | 57% |
+| Patted ten times | 92% | 81% |
+| The ends of a short bar | 10% | 20% |
+| The sloping faces of a blunt wedge | 68% | 58% |
+
+So your own throws needn't bear out a close arrow. It's tested that each figure holds to within four points, and that a die which meets no wall and no other die lands exactly as a copy would. Hurls and flings by hand aren't compared.
 
 ## Choices that the brief left open
 
