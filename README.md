@@ -29,7 +29,7 @@ It's written in Stet, whose pages are experimental, and has been tried only in C
 - Proved: a die is given a number exactly when those measurements say so. A bout is won by the higher number, and only if both dice have one.
 - Proved: a die is still once it has gone a quarter of a second at under 0.08 half widths and 0.08 radians a second. A faster moment starts that wait again.
 - Proved: the tray reads a throw once, as soon as all three dice are still or six seconds are up. Scooping, dropping or remolding the dice ends a throw unread.
-- Tested: the physics, the measurements that it takes, and the copies' six seconds.
+- Tested: the physics, the measurements that it takes, and the timing of the six seconds, in the tray and for the copies.
 - Tested: a die in the tray is drawn with its own shape, as it landed, and the numeral on top of a cube is the one on its tag. Seen from straight above, battered and molded dice that count show more of their number than of any other. The rule itself doesn't allow for an overhang that hides part of a face, and the page's camera looks from 60° above the felt, where a near side shows too.
 
 **Reshaping a die clears every tally made with its old shape.** That's its own odds and its two duels, for the copies and for your own throws, whether it was molded, dented or changed by Undo. The duel between the other two stands.
