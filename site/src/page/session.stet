@@ -19,9 +19,13 @@ data SavedShapes { dice: List<List<Vector>> = [] }
 SavedShapes is Json
 
 live saved = storage.slot("shapes", SavedShapes {})
+live saved_shapes = shapes_in(@saved.value)
 
-pub var game = Game(saved_shapes())
+pub var game = Game(@saved_shapes)
 var history = undo.History<[Frozen<Shape>; 3]>.new(max_steps: 100)
+
+// The dice that a reload would bring back are the ones on the page.
+tested claim @game.shapes == @saved_shapes
 
 pub live can_undo = @history.can_undo()
 pub live has_dents = @game.shapes.any(shape => not shape.value.is_cube())
@@ -29,10 +33,10 @@ pub live has_dents = @game.shapes.any(shape => not shape.value.is_cube())
 fn cubes() -> [Frozen<Shape>; 3] { [Frozen.of(Shape.cube()); 3] }
 
 // What's saved may have been changed by hand, so a die that isn't sound comes back as a cube.
-fn saved_shapes() -> [Frozen<Shape>; 3] {
+fn shapes_in(kept: SavedShapes) -> [Frozen<Shape>; 3] {
   var shapes = cubes()
   for die in Die.all {
-    points = @saved.value.dice.get(Int(die)) else continue
+    points = kept.dice.get(Int(die)) else continue
     if Shape.of(points) is some(shape) { shapes[Int(die)] = Frozen.of(shape) }
   }
 
