@@ -43,21 +43,13 @@ fn shapes_in(kept: SavedShapes) -> [Frozen<Shape>; 3] {
   shapes
 }
 
-// This waits for a lull, so as not to save at every step of a drag.
-task save_shapes {
-  run while @game.editions != [0, 0, 0]
-  restart on @game.editions
-
-  await sleep(250ms)
-  @saved.set(SavedShapes { dice: @game.shapes.map(shape => shape.points) })
-}
-
 // A gesture reshapes a die many times, and Undo goes back to the one that `begins_step`. This
 // returns false if the die already has the shape, in which case its tallies still stand.
 pub fn reshape(die: Die, shape: Shape, begins_step: Bool = true) -> Bool {
   if shape == @game.shape_of(die).value { return false }
   if begins_step { @history.record(@game.shapes) }
   @game.reshape(die, Frozen.of(shape))
+  @saved.set(SavedShapes { dice: @game.shapes.map(current => current.points) })
   true
 }
 
