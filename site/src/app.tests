@@ -159,25 +159,6 @@ test "a saved die that's inside out comes back as a cube, and the others keep th
     == [true, false, true]
 }
 
-test "of two tabs, the one that last reshaped a die decides which shapes are kept" {
-  set_time_limit(120s)
-  (first, second) = (open_tab("/"), open_tab("/"))
-  drag(first, "Coral", top, 0.0, 70.0)
-  wait(100ms)
-  drag(second, "Honey", top, 0.0, 70.0)
-  wait(300ms)
-  expect covers(first, "Coral", past_the_cube) and not covers(first, "Honey", past_the_cube)
-
-  // A tab that's only looked at saves nothing, even if it was opened before the last save.
-  drag(second, "Sky", top, 0.0, 70.0)
-  wait(100ms)
-  first.reload()
-  wait(400ms)
-  first.reload()
-  expect ["Coral", "Honey", "Sky"].map(die => covers(first, die, past_the_cube))
-    == [false, true, true]
-}
-
 test "an arrow is dotted for as long as luck could explain its lead, even to the end" {
   set_time_limit(120s)
   tab = open_tab("/")

@@ -18,3 +18,14 @@ test "dents that were made a moment before the tab was closed are kept" {
   expect covers(reopened, "Coral", past_the_cube) and covers(reopened, "Honey", (72.0, 145.0))
   expect not covers(reopened, "Sky", (72.0, 145.0))
 }
+
+test "molding a die in one tab keeps the dents that another tab made" {
+  set_time_limit(120s)
+  (first, second) = (open_tab("/"), open_tab("/"))
+  drag(first, "Coral", top, 0.0, 70.0)
+  wait(100ms)
+  drag(second, "Honey", top, 0.0, 70.0)
+  first.reload()
+  expect ["Coral", "Honey", "Sky"].map(die => covers(first, die, past_the_cube))
+    == [true, true, false]
+}
