@@ -1,5 +1,7 @@
+import random
 import test_tabs { open_tab, wait }
-import ../helpers { covers, drag, past_the_cube, top }
+import ../helpers { bouts, covers, drag, past_the_cube, top }
+import ../putty/molding { patted }
 
 with test_tabs
 
@@ -28,4 +30,57 @@ test "molding a die in one tab keeps the dents that another tab made" {
   first.reload()
   expect ["Coral", "Honey", "Sky"].map(die => covers(first, die, past_the_cube))
     == [true, true, false]
+}
+
+test "two tabs share one set of dice, and Undo takes back only its own tab's latest steps" {
+  set_time_limit(120s)
+  tabs = [open_tab("/"), open_tab("/")]
+  for tab in tabs { tab.set_frame_rate(4) }
+
+  // What the dice should be, and the steps that each tab should be able to take back.
+  var dice = [Shape.cube(); 3], steps = [List<[Shape; 3]>(); 2]
+  var rng = random.new(each(0..2))
+  for _ in 0..16 {
+    (at, die, axis) = (rng.below(2), Die.all[rng.below(3)], rng.below(3))
+    match rng.below(8) {
+      0 => {
+        tabs[at].reload()
+        steps[at].clear()
+      }
+      1 | 2 | 3 if not steps[at].is_empty() => {
+        tabs[at].click("Undo")
+        dice = steps[at].pop() else panic("there's a step")
+      }
+      4 if dice != [Shape.cube(); 3] => {
+        tabs[at].click("Cubes again")
+        steps[at].push(replace(edit dice, [Shape.cube(); 3]))
+        steps[1 - at].clear()
+      }
+      else => {
+        tabs[at].click("Pat {die.label}'s {die.numbers[axis]}s flatter")
+        steps[at].push(dice)
+        steps[1 - at].clear()
+        dice[Int(die)] = patted(dice[Int(die)], axis)
+      }
+    }
+
+    wait(10ms)
+    kept = json.decode<SavedShapes>(tabs[at].stored(:local, "shapes") else "\{}")
+    for index, shape in shapes_in(kept) {
+      for point, place in shape.points {
+        expect (place - dice[index].points[point]).length() < 1e-9
+      }
+    }
+
+    for index, tab in tabs { expect tab.is_disabled("Undo") == steps[index].is_empty() }
+  }
+}
+
+test "a die that another tab reshapes loses its tallies here, and the third duel stands" {
+  set_time_limit(120s)
+  (watcher, molder) = (open_tab("/"), open_tab("/"))
+  wait(500ms)
+  molder.click("Pat Honey's 8s flatter")
+  wait(10ms)
+  expect bouts(watcher)[0] <= 50 and bouts(watcher)[1] <= 50 and bouts(watcher)[2] > 400
 }
