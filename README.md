@@ -32,7 +32,7 @@ It's written in Stet, whose pages are experimental, and has been tried only in C
 - Tested: the physics, the measurements that it takes, and the timing of the six seconds, in the tray and for the copies.
 - Tested: a die in the tray is drawn with its own shape, as it landed, and the numeral on top of a cube is the one on its tag. Seen from straight above, battered and molded dice that count show more of their number than of any other. The rule itself doesn't allow for an overhang that hides part of a face, and the page's camera looks from 60° above the felt, where a near side shows too.
 
-**Reshaping a die clears every tally made with its old shape.** That's its own odds and its two duels, for the copies and for your own throws, whether it was molded, dented or changed by Undo. The duel between the other two stands.
+**Reshaping a die clears every tally made with its old shape.** That's its own odds and its two duels, for the copies and for your own throws, whether it was molded, dented, or changed by Undo or another tab. The duel between the other two stands.
 - Proved: reshaping clears just those tallies. A throw that's marked as made with an older shape adds nothing to that die's tallies, and one with the current shapes is counted.
 - Tested: the page marks each throw with the right shapes, rolls those shapes in the tray, and shows what was tallied.
 
@@ -43,6 +43,9 @@ It's written in Stet, whose pages are experimental, and has been tried only in C
 **A puzzle is solved when the copies do what its card asks,** once each duel has had 4,000 bouts, void ones included. Percentages are compared as the page shows them, so 89.5% is 90%. Cocked throws are left out of Loaded's and Tight circle's.
 - Proved: each puzzle's goal is met exactly then, and a percentage is rounded to the nearest.
 - Tested: each puzzle can be solved, and the page remembers those that were.
+
+**The dice keep their dents.**
+- Tested: after every event of every page test, a reload would bring back the dice that are on the page. Two tabs that take turns lose none of each other's work.
 
 Nothing about the drawing or the page's handlers is proved, and the sound isn't tested beyond its switch.
 
@@ -67,7 +70,7 @@ So your own throws needn't bear out a close arrow. It's tested that each figure 
 - The arrows count only copies. Your own throws are tallied under the tray.
 - A throw that dents a die counts for the shape that it lands in. One during which you mold a die, or scoop the dice up again, doesn't count.
 - A die moves as a rigid body on springy contacts. Its jiggle is only drawn, and doesn't affect how it lands.
-- Tallies and Undo aren't saved. If two tabs are open, the one that last reshaped a die decides which shapes are kept.
+- A shape is saved as soon as it changes, and every tab shows the same dice. Tallies and Undo aren't saved. Undo goes back 100 steps, and never past a change that another tab made.
 
 ## The code
 

@@ -18,7 +18,7 @@ const rounds_per_batch = 50
 data SavedShapes { dice: List<List<Vector>> = [] }
 SavedShapes is Json
 
-live saved = storage.slot("shapes", SavedShapes {})
+live saved = storage.slot("shapes", SavedShapes {}, on.outside_change: follow_other_tab())
 live saved_shapes = shapes_in(@saved.value)
 
 pub var game = Game(@saved_shapes)
@@ -41,6 +41,16 @@ fn shapes_in(kept: SavedShapes) -> [Frozen<Shape>; 3] {
   }
 
   shapes
+}
+
+// Every tab has the same dice. Undo starts afresh, or it would erase the other tab's work.
+fn follow_other_tab() {
+  for die in Die.all {
+    shape = @saved_shapes[Int(die)]
+    if shape == @game.shape_of(die) { continue }
+    @game.reshape(die, shape)
+    @history.clear()
+  }
 }
 
 // A gesture reshapes a die many times, and Undo goes back to the one that `begins_step`. This

@@ -1,5 +1,5 @@
 import random
-import test_tabs { open_tab, wait }
+import test_tabs { css, open_tab, wait }
 import ../helpers { bouts, covers, drag, past_the_cube, top }
 import ../putty/molding { patted }
 
@@ -83,4 +83,26 @@ test "a die that another tab reshapes loses its tallies here, and the third duel
   molder.click("Pat Honey's 8s flatter")
   wait(10ms)
   expect bouts(watcher)[0] <= 50 and bouts(watcher)[1] <= 50 and bouts(watcher)[2] > 400
+}
+
+test "dents that can't be saved stay on the page, and are saved once there's room" {
+  set_time_limit(120s)
+  tab = open_tab("/")
+  tab.set_frame_rate(4)
+  tab.click("Pat Sky's 3s flatter")
+  tab.set_storage_full(true)
+  drag(tab, "Coral", top, 0.0, 70.0)
+  expect tab.has_text(css("body"), "couldn't be saved")
+
+  // Neither coming back to the tab nor hearing of another key brings back the older save.
+  tab.hide()
+  tab.show()
+  tab.set_storage_full(false)
+  tab.store(:local, "sound", "false")
+  wait(100ms)
+  expect covers(tab, "Coral", past_the_cube) and tab.is_enabled("Undo")
+
+  drag(tab, "Honey", top, 0.0, 70.0)
+  tab.reload()
+  expect covers(tab, "Coral", past_the_cube) and covers(tab, "Honey", past_the_cube)
 }
