@@ -269,3 +269,15 @@ test "a throw that dents the dice clears the throws before it, and is counted it
   expect tab.has_text(css(".news"), "All three were dented")
   expect records(tab) == check_bouts(tab, shown) and records(tab) != no_throws
 }
+
+test "a tap on the tray just after Toss leaves no dent" {
+  set_time_limit(120s)
+  tab = open_tray()
+  tab.click("Toss")
+  wait(250ms)
+  point_in_tray(tab, 0.7)
+  tab.pointer_down()
+  tab.pointer_up()
+  _ = settle(tab)
+  expect tab.is_disabled("Cubes again")
+}
