@@ -1,3 +1,4 @@
+import random
 import test_tabs { BrowserTab, becomes_true, css, open_tab, role, wait }
 import vectors { vec3 }
 import ../helpers { bouts, drag, reload_with, share_painted, top }
@@ -280,4 +281,23 @@ test "a tap on the tray just after Toss leaves no dent" {
   tab.pointer_up()
   _ = settle(tab)
   expect tab.is_disabled("Cubes again")
+}
+
+test "a pointer that doesn't move dents nothing, whatever the dice were doing" {
+  set_time_limit(120s)
+  tab = open_tab("/")
+  tab.set_frame_rate(10)
+  var rng = random.new(1)
+
+  // The buttons take 350 ms to gather the dice, and a toss is in the air for a while after that.
+  for (button, delay) in [("Hurl", 0ms), ("Hurl", 300ms), ("Toss", 100ms), ("Toss", 600ms)] {
+    tab.click(button)
+    wait(delay)
+    point_in_tray(tab, 0.5 + 0.5 * rng.float())
+    tab.pointer_down()
+    wait(30ms * rng.below(3))
+    tab.pointer_up()
+    _ = settle(tab)
+    expect tab.is_disabled("Cubes again")
+  }
 }
