@@ -47,7 +47,7 @@ pub view Table() {
   fn grab(event: PointerEvent) {
     if event.button != 0 or @holder is not none { return }
     @holder = event.id
-    throwing.hold_at(place_of(event))
+    throwing.grab(place_of(event))
   }
 
   fn let_go(event: PointerEvent, is_thrown: Bool) {
@@ -88,7 +88,7 @@ pub view Table() {
       aria-label="The tray"
       on.mount={@pen = element.get_context("2d")}
       on.pointerdown={grab(event)}
-      on.pointermove={if @holder == event.id { throwing.hold_at(place_of(event)) }}
+      on.pointermove={if @holder == event.id { throwing.move_hand(place_of(event)) }}
       on.pointerup={let_go(event, true)}
       on.pointercancel={let_go(event, false)}
     ></canvas>

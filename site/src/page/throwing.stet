@@ -38,15 +38,17 @@ tested claim @editions != session.game.editions or Die.all.all(die => {
 
 pub live needs_frames = @tray.is_moving() or @editions != session.game.editions
 
-pub fn hold_at(place: Vector) {
+pub fn grab(place: Vector) {
   throw_for_me.stop()
   scoop(place)
 }
 
 fn scoop(place: Vector) {
-  @tray.hold_at(place)
+  @tray.scoop(place)
   (@result, @dented, @was_spoiled) = (none, [], false)
 }
+
+pub fn move_hand(place: Vector) { @tray.move_hand(place) }
 
 pub fn release() {
   thuds.warm_up()

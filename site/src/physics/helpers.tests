@@ -17,7 +17,7 @@ pub fn play_with(shapes: [Shape], seed: Int) -> Play {
 // Throws the dice as Toss and Hurl do, and lets them keep their dents.
 pub fn throw_at(edit play: Play, speed: F64) -> Round {
   var events = List<Event>()
-  play.tray.hold_at(vec3(-3.6, -1.0, hand_height))
+  play.tray.scoop(vec3(-3.6, -1.0, hand_height))
   for _ in 0..84 { play.tray.advance(edit events) }
   play.tray.fling(vec3(speed, speed * (0.4 * play.rng.float() - 0.05), 0.0), edit play.rng)
   loop {

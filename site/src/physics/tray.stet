@@ -66,12 +66,17 @@ pub fn Tray.is_moving(self) -> Bool {
   @phase != :resting or @pieces.any(piece => not piece.jiggle.is_over())
 }
 
-// Scoops up the dice, or moves the hand that has them. A throw that was under way is abandoned.
-pub fn Tray.hold_at(edit self, place: Vector) {
-  claim @phase is :held(_)
+// Scoops up the dice. A throw that was under way is abandoned.
+pub fn Tray.scoop(edit self, place: Vector) {
+  // The hand starts at rest, even if another had the dice.
+  claim @phase is :held(hand) and identical(hand.place, place) and identical(hand.trail, place)
 
-  hand = if @phase is :held(holding) { Hand { ..holding, place } } else { Hand(place) }
-  @phase = :held(hand)
+  @phase = :held(Hand(place))
+}
+
+// Moves the hand, if the dice are held.
+pub fn Tray.move_hand(edit self, place: Vector) {
+  if edit @phase is :held(hand) { hand.place = place }
 }
 
 // Lets go of the dice at the hand's own speed, if they're held.

@@ -17,7 +17,7 @@ fn Tray.run(edit self, seconds: F64) -> List<Event> {
 
 fn Tray.throw_at(edit self, speed: F64, seed: Int) -> List<Event> {
   var rng = random.new(seed)
-  @hold_at(vec3(-4.0, -1.0, 3.0))
+  @scoop(vec3(-4.0, -1.0, 3.0))
   _ = @run(0.4)
   @fling(vec3(speed, 0.3 * speed, 0.0), edit rng)
   @run(longest_throw + 0.1)
@@ -94,7 +94,7 @@ test "a throw doesn't count if it's scooped up, dropped or remolded before it se
   tray.fling(vec3(10.0, 0.0, 0.0), edit rng)
   _ = tray.run(0.2)
   match how {
-    0 => tray.hold_at(up * 3.0)
+    0 => tray.scoop(up * 3.0)
     1 => tray.drop()
     else => tray.remold(:honey, knocked(Shape.cube(), up, 0.2))
   }
@@ -104,8 +104,9 @@ test "a throw doesn't count if it's scooped up, dropped or remolded before it se
 
 test "dice leave the hand the way that it was moving, and hardly move if it had stopped" {
   var tray = tray_of(Shape.cube()), rng = random.new(1)
+  tray.scoop(vec3(-3.0, 0.0, 3.0))
   for step in 0..20 {
-    tray.hold_at(vec3(0.3 * F64(step) - 3.0, 0.0, 3.0))
+    tray.move_hand(vec3(0.3 * F64(step) - 3.0, 0.0, 3.0))
     _ = tray.run(4.5 * tick)
   }
 
