@@ -20,6 +20,20 @@ pub fn throw_at(edit play: Play, speed: F64) -> Round {
   play.tray.scoop(vec3(-3.6, -1.0, hand_height))
   for _ in 0..84 { play.tray.advance(edit events) }
   play.tray.fling(vec3(speed, speed * (0.4 * play.rng.float() - 0.05), 0.0), edit play.rng)
+  play_out(edit play)
+}
+
+// Presses somewhere in the tray, and lets go after this many ticks without having moved.
+pub fn press_for(edit play: Play, ticks: Int) -> Round {
+  var events = List<Event>()
+  play.tray.scoop(vec3(12.0 * play.rng.float() - 6.0, 9.0 * play.rng.float() - 4.5, hand_height))
+  for _ in 0..ticks { play.tray.advance(edit events) }
+  play.tray.release(edit play.rng)
+  play_out(edit play)
+}
+
+fn play_out(edit play: Play) -> Round {
+  var events = List<Event>()
   loop {
     events.clear()
     play.tray.advance(edit events)

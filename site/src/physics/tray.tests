@@ -1,6 +1,7 @@
 import ../putty/molding { knocked, pinched, thumbed }
 import ../rules/dice { Face }
 import ./body { random_turn }
+import ./helpers { play_with, press_for }
 
 const up = vec3(0.0, 0.0, 1.0)
 
@@ -154,4 +155,28 @@ test "a die that meets no wall and no other die lands just as a copy would" {
   body.roll_out(solid)
   expect (tray.pieces[1].body.position - body.position).length() < 1e-9
   expect rounds_in(events).map(round => round.of(:honey)) == [body.landing(solid)]
+}
+
+// The percentage of landings that show the same number as the die did `gap` throws before.
+fn repeats_in(rounds: [Round], gap: Size) -> F64 {
+  var pairs = 0.0, repeats = 0.0
+  for at in gap..rounds.size {
+    for die in Die.all {
+      (some(:on(before)), some(:on(now))) =
+        (rounds[at - gap].of(die), rounds[at].of(die)) else continue
+      pairs += 1.0
+      if die.number_on(before) == die.number_on(now) { repeats += 1.0 }
+    }
+  }
+
+  100.0 * repeats / pairs
+}
+
+test "a cube that's thrown by a mere tap shows its last number about a third of the time" {
+  set_time_limit(120s)
+  var play = play_with([Shape.cube(); 3], 1), rounds = List<Round>()
+  for _ in 0..400 { rounds.push(press_for(edit play, 0)) }
+
+  // A share of 1,200 landings has a standard deviation of 1.4.
+  expect repeats_in(rounds, 1).is_near(33.3, 5.0)
 }
