@@ -180,3 +180,20 @@ test "a cube that's thrown by a mere tap shows its last number about a third of 
   // A share of 1,200 landings has a standard deviation of 1.4.
   expect repeats_in(rounds, 1).is_near(33.3, 5.0)
 }
+
+test "a throw hardly depends on the one before, however briefly the dice are held" {
+  set_time_limit(120s)
+  var rng = random.new(1), shapes = [Shape.cube(); 3]
+  for edit shape in shapes {
+    grip = shape.points[rng.below(shape.points.size)]
+    shape = pinched(shape, Face.all[rng.below(6)], grip, 0.1 + 0.3 * rng.float())
+  }
+
+  ticks = each(0, 3, 12, 24, 48, 240)
+  var play = play_with(shapes, ticks), rounds = List<Round>()
+  for _ in 0..400 { rounds.push(press_for(edit play, ticks)) }
+
+  // A loaded die often repeats itself anyway, and throws that are far apart show how often. The
+  // difference has a standard deviation of about 2.
+  expect repeats_in(rounds, 1).is_near(repeats_in(rounds, 20), 7.0)
+}
