@@ -6,6 +6,9 @@ import ./body { Body, at_most, tick }
 
 pub const hand_height = 3.0
 
+// The dice's weight keeps them a little below the hand.
+pub const carried_height = hand_height - 0.15
+
 // How quickly, in parts a second, the hand's trail catches up with it, and the dice do.
 const trail_rate = 18.0
 const carry_rate = 22.0

@@ -6,7 +6,7 @@ import ../putty/shape { Shape }
 import ../rules/dice { Die }
 import ../rules/tally { Round }
 import ./body { Body, Turn, at_most, floor, longest_throw, random_vector, tick }
-import ./hand { Hand }
+import ./hand { Hand, carried_height }
 import ./piece { Piece }
 import ./solid { Plane }
 
@@ -91,12 +91,17 @@ pub fn Tray.fling(edit self, velocity: Vector, edit rng: Rng) {
     // They fan out, so that flat ones don't all land in a heap.
     away = (piece.body.position - middle).normalize_or_zero()
     scatter = away * 3.0 + random_vector(edit rng).normalize_or_zero() * 1.5
-    piece.body.velocity = at_most(velocity, fastest_fling) + scatter + vec3(0.0, 0.0, 6.0)
+    piece.body.velocity = at_most(velocity, fastest_fling) + scatter + hop_from(piece.body.position)
     piece.body.angular_momentum =
       random_vector(edit rng).normalize_or_zero() * (6.0 + 5.0 * rng.float())
   }
 
   @start(:thrown)
+}
+
+// A die that's let go before it has been lifted hops higher, so that it has as long to tumble.
+fn hop_from(position: Vector) -> Vector {
+  vec3(0.0, 0.0, 6.0 + 3.0 * max(0.0, carried_height - position.z))
 }
 
 // Lets the dice come to rest without counting how they land.
