@@ -1,5 +1,6 @@
 import random
-import ../physics/body { random_vector }
+import ../physics/body { Body, Turn, random_vector }
+import ../physics/solid { Solid }
 import ../physics/helpers { Play, play_with, throw_at }
 import ../physics/tray { hurl_speed, toss_speed }
 import ../putty/mesh { mesh }
@@ -113,4 +114,19 @@ test "a die that's been pinched and thumbed at random shows its number too" {
 
   // Most of the 240 landings still count.
   expect counted >= 180
+}
+
+test "a die is cocked if a lump of another number hangs over its top and hides it" {
+  var shape = thumbed(Shape.cube(), vec3(0.9, 0.0, 0.9), vec3(-1.8, 0.1, 1.4))
+  shape = thumbed(shape, vec3(-0.3, 1.0, 0.6), vec3(0.6, -0.4, -0.6))
+  shape = thumbed(shape, vec3(0.6, 1.1, -0.5), vec3(-0.8, -0.7, 0.0))
+  solid = Solid.of(shape)
+  var body = Body { position: up * solid.reach(-up), turn: Turn.identity() }
+  body.roll_out(solid)
+
+  drawn = shape.points.map(point => body.to_world(point))
+  seen = seen_from_above(drawn)
+  expect body.is_still() and facing_of(drawn, :bottom).z < -0.95
+  expect F64(seen[Face.right.axis]) > 1.2 * F64(seen[Face.bottom.axis])
+  expect body.landing(solid) == :cocked
 }
