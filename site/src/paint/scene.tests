@@ -1,5 +1,5 @@
 import random
-import ../physics/body { Body, Turn, random_vector }
+import ../physics/body { Body, Turn, random_turn, random_vector }
 import ../physics/solid { Solid }
 import ../physics/helpers { Play, play_with, throw_at }
 import ../physics/tray { hurl_speed, toss_speed }
@@ -129,4 +129,22 @@ test "a die is cocked if a lump of another number hangs over its top and hides i
   expect body.is_still() and facing_of(drawn, :bottom).z < -0.95
   expect F64(seen[Face.right.axis]) > 1.2 * F64(seen[Face.bottom.axis])
   expect body.landing(solid) == :cocked
+}
+
+test "the areas that a landing is judged by are those that are seen from above" {
+  set_time_limit(120s)
+  var rng = random.new(each(0..12)), shape = Shape.cube()
+  for _ in 0..6 {
+    spot = shape.points[rng.below(shape.points.size)]
+    shape = thumbed(shape, spot, spot * rng.float() + random_vector(edit rng) * 0.8)
+    for _ in 0..4 {
+      turn = random_turn(edit rng)
+      seen = seen_from_above(shape.points.map(point => turn.rotate(point)))
+
+      // The grid has 625 spots to a unit of area, and a cube shows four units or more.
+      for axis, area in Solid.of(shape).view_from(turn.inverse().rotate(up)) {
+        expect area.is_near(F64(seen[axis]) / 625.0, 0.05)
+      }
+    }
+  }
 }
