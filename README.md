@@ -25,12 +25,12 @@ It's written in Stet, whose pages are experimental, and has been tried only in C
 - Checked whenever a shape is made or loaded: no face is crushed or folded over. The putty stiffens first, and a saved die that fails comes back as a cube. It's proved that every shape has passed this check, and what that means: each face has an area of at least 0.8, where a cube's is about 3.5, and each of its triangles looks away from the die's middle.
 - Tested: the triangles close up into one surface, each numeral looks like its number, and each face is painted with its own, on a cube and on a wedge.
 
-**A throw counts only when the die has settled clearly on one face.** It has to be still and touching the felt, with one face within 20° of flat and every other at least 45° from it. It also has to show the number that it rests on, which means that it turns more of that number's two faces upward than of any other's. Otherwise it's cocked, as is a die that's still moving after six seconds.
+**A throw counts only when the die has settled clearly on one face.** It has to be still and touching the felt, with one face within 20° of flat and every other at least 45° from it. It also has to show the number that it rests on, which means that more of that number's two faces is seen from straight above than of any other's. Otherwise it's cocked, as is a die that's still moving after six seconds.
 - Proved: a die is given a number exactly when those measurements say so. A bout is won by the higher number, and only if both dice have one.
 - Proved: a die is still once it has gone a quarter of a second at under 0.08 half widths and 0.08 radians a second. A faster moment starts that wait again.
 - Proved: the tray reads a throw once, as soon as all three dice are still or six seconds are up. Scooping, dropping or remolding the dice ends a throw unread.
 - Tested: the physics, the measurements that it takes, and the timing of the six seconds, in the tray and for the copies.
-- Tested: a die in the tray is drawn with its own shape, as it landed, and the numeral on top of a cube is the one on its tag. Seen from straight above, battered and molded dice that count show more of their number than of any other. The rule itself doesn't allow for an overhang that hides part of a face, and the page's camera looks from 60° above the felt, where a near side shows too.
+- Tested: a die in the tray is drawn with its own shape, as it landed, and the numeral on top of a cube is the one on its tag. Seen from straight above, battered and molded dice that count show more of their number than of any other. What a lump hides is left out. That's measured on a grid, to within about 1% of a cube's top, so a closer tie can go either way.
 
 **Reshaping a die clears every tally made with its old shape.** That's its own odds and its two duels, for the copies and for your own throws, whether it was molded, dented, or changed by Undo or another tab. The duel between the other two stands.
 - Proved: reshaping clears just those tallies. A throw that's marked as made with an older shape adds nothing to that die's tallies, and one with the current shapes is counted.

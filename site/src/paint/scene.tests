@@ -142,7 +142,7 @@ test "the areas that a landing is judged by are those that are seen from above" 
       seen = seen_from_above(shape.points.map(point => turn.rotate(point)))
 
       // The grid has 625 spots to a unit of area, and a cube shows four units or more.
-      for axis, area in Solid.of(shape).view_from(turn.inverse().rotate(up)) {
+      for axis, area in Body { position: up, turn }.view(Solid.of(shape)) {
         expect area.is_near(F64(seen[axis]) / 625.0, 0.05)
       }
     }

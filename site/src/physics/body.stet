@@ -6,6 +6,7 @@ import extra/space
 import ../putty/mesh { Vector }
 import ../rules/landing { Landing, Rest }
 import ./solid { Matrix, Plane, Solid }
+import ./view { areas_from_above }
 
 pub type Turn = space.Quat<F64>
 
@@ -185,7 +186,12 @@ pub fn Body.landing(self, solid: Solid) -> Landing {
   }
 
   is_on_floor = @touching(solid, floor) is not none
-  Rest { is_still: @is_still(), is_on_floor, tilts, view: solid.view_from(-down) }.landing()
+  Rest { is_still: @is_still(), is_on_floor, tilts, view: @view(solid) }.landing()
+}
+
+// How much of each number is seen from straight above.
+pub fn Body.view(self, solid: Solid) -> [F64; 3] {
+  areas_from_above(solid.points.map(point => @turn.rotate(point)))
 }
 
 pub fn random_vector(edit rng: Rng) -> Vector { vec3(rng.normal(), rng.normal(), rng.normal()) }

@@ -12,21 +12,20 @@ pub data Plane { normal: Vector, offset: F64 }
 pub fn Plane.depth_of(self, point: Vector) -> F64 { @offset - point.dot(@normal) }
 
 pub data Solid {
+  points: List<Vector>,
   feet: List<Vector>,
   radius: F64,
   inverse_inertia: Matrix,
   face_normals: List<Vector>,
-  // For each face, the way that each of its triangles looks, as a vector as long as its area.
-  facings: List<List<Vector>>,
 }
 
 pub fn Solid.of(shape: Shape) -> Solid {
   Solid {
+    points: shape.points,
     feet: feet_of(shape),
     radius: shape.points.map(point => point.length()).max() else 0.0,
     inverse_inertia: inertia_of(shape).inverse() else panic("a shape has volume"),
     face_normals: Face.all.map(face => shape.normal_of(face)),
-    facings: mesh.faces.map(triangles => triangles.map(triangle => triangle.facing(shape.points))),
   }
 }
 
@@ -37,16 +36,6 @@ pub fn Solid.reach(self, direction: Vector) -> F64 {
   var furthest = 0.0
   for foot in @feet { furthest = max(furthest, foot.dot(direction)) }
   furthest
-}
-
-// The area that each number's two faces turn toward someone far away along a unit vector.
-pub fn Solid.view_from(self, direction: Vector) -> [F64; 3] {
-  var areas = [0.0; 3]
-  for face in Face.all {
-    for facing in @facings[Int(face)] { areas[face.axis] += max(0.0, facing.dot(direction)) }
-  }
-
-  areas
 }
 
 // The matrix that takes v to a times b·v.

@@ -8,8 +8,8 @@ pub const steepest_lie = 20.0
 pub const nearest_rival = 45.0
 
 // How a die was found at the end of its throw. `tilts` has each face's angle from the floor in
-// degrees, in the order of `Face.all`. `view` has the area that each of the die's numbers turns
-// upward, by axis.
+// degrees, in the order of `Face.all`. `view` has the area of each of the die's numbers that's
+// seen from straight above, by axis.
 pub data Rest { is_still: Bool, is_on_floor: Bool, tilts: [F64; 6], view: [F64; 3] }
 
 // A die that hasn't settled clearly on one face is cocked, and its throw doesn't count.
@@ -34,7 +34,7 @@ pub fn Rest.landing(self) -> Landing {
     }
   }
 
-  // Nobody who looks down on a die sees more of another number than of the one that it's given.
+  // No other number was measured to show more than the one that a die is given.
   claim if result is :on(face) {
     every area in @view { not (area > @view[face.axis]) }
   }
