@@ -1,6 +1,7 @@
 import random
 import test_tabs { css, open_tab, wait }
-import ../helpers { bouts, covers, drag, past_the_cube, top }
+import vectors { vec3 }
+import ../helpers { bouts, covers, drag, odds, past_the_cube, reload_with, top }
 import ../putty/molding { patted }
 
 with test_tabs
@@ -105,4 +106,13 @@ test "dents that can't be saved stay on the page, and are saved once there's roo
   drag(tab, "Honey", top, 0.0, 70.0)
   tab.reload()
   expect covers(tab, "Coral", past_the_cube) and covers(tab, "Honey", past_the_cube)
+}
+
+test "a saved cube that's been moved off its middle comes back fair" {
+  set_time_limit(120s)
+  tab = open_tab("/")
+  tab.set_frame_rate(4)
+  reload_with(tab, [Shape.cube().points.map(point => point + vec3(0.6, 0.0, 0.0))])
+  wait(500ms)
+  expect odds(tab, "coral").all(share => 25 <= share <= 42)
 }
