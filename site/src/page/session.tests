@@ -2,7 +2,8 @@ import random
 import test_tabs { css, open_tab, wait }
 import vectors { vec3 }
 import ../helpers { bouts, covers, drag, odds, past_the_cube, reload_with, top }
-import ../putty/molding { patted }
+import ../physics/body { random_vector }
+import ../putty/molding { patted, thumbed }
 
 with test_tabs
 
@@ -115,4 +116,23 @@ test "a saved cube that's been moved off its middle comes back fair" {
   reload_with(tab, [Shape.cube().points.map(point => point + vec3(0.6, 0.0, 0.0))])
   wait(500ms)
   expect odds(tab, "coral").all(share => 25 <= share <= 42)
+}
+
+test "any molded die comes back exactly, and none whose putty was moved off center or resized" {
+  set_time_limit(120s)
+  var rng = random.new(1), shape = Shape.cube()
+  for _ in 0..20 {
+    spot = shape.points[rng.below(shape.points.size)]
+    shape = thumbed(patted(shape, rng.below(3)), spot, random_vector(edit rng) * 0.3)
+    (shift, scale) = (random_vector(edit rng) * 0.01, 1.0 + 0.01 * rng.normal())
+    dice: List<List<Vector>> = [
+      shape.points,
+      shape.points.map(point => point + shift),
+      shape.points.map(point => point * scale),
+    ]
+
+    loaded = shapes_in(json.decode<SavedShapes>(json.encode(SavedShapes { dice })))
+    is_as_saved = loaded[0].value == shape
+    expect is_as_saved and [1, 2].all(at => loaded[at].value.is_cube())
+  }
 }
