@@ -23,6 +23,7 @@ It's written in Stet, whose pages are experimental, and has been tried only in C
 **Every die keeps its six numbers.** A number belongs to a face, and bending only moves a face's points.
 - Proved: opposite faces have the same number. By pairs of faces, each die beats the next 20 times in 36, and two dice never tie.
 - Checked whenever a shape is made or loaded: no face is crushed or folded over. The putty stiffens first, and a saved die that fails comes back as a cube. It's proved that every shape has passed this check, and what that means: each face has an area of at least 0.8, where a cube's is about 3.5, and each of its triangles looks away from the die's middle.
+- Tested: a saved die also comes back as a cube if it's off center, or has gained or lost putty.
 - Tested: the triangles close up into one surface, each numeral looks like its number, and each face is painted with its own, on a cube and on a wedge.
 
 **A throw counts only when the die has settled clearly on one face.** It has to be still and touching the felt, with one face within 20° of flat and every other at least 45° from it. It also has to show the number that it rests on, which means that more of that number's two faces is seen from straight above than of any other's. Otherwise it's cocked, as is a die that's still moving after six seconds.

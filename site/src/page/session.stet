@@ -37,7 +37,7 @@ fn shapes_in(kept: SavedShapes) -> [Frozen<Shape>; 3] {
   var shapes = cubes()
   for die in Die.all {
     points = kept.dice.get(Int(die)) else continue
-    if Shape.of(points) is some(shape) { shapes[Int(die)] = Frozen.of(shape) }
+    if Shape.restored(points) is some(shape) { shapes[Int(die)] = Frozen.of(shape) }
   }
 
   shapes

@@ -64,7 +64,7 @@ fn is_whole(points: [Vector], face: Face) -> Bool {
   area >= smallest_face
 }
 
-pub fn Shape.of(take points: List<Vector>) -> Shape? {
+fn Shape.of(take points: List<Vector>) -> Shape? {
   if points.size != mesh.cube.size or not points.all(is_within_reach) { return none }
   if not Face.all.all(face => is_whole(points, face)) { return none }
   Shape { points }
@@ -79,6 +79,13 @@ pub fn Shape.molded_from(points: [Vector]) -> Shape? {
   middle = center_of(points)
   scale = (cube_volume / volume_of(points)).cbrt()
   Shape.of(points.map(point => (point - middle) * scale))
+}
+
+// Takes back a shape's points exactly as they were, if they're centered and have a cube's volume.
+pub fn Shape.restored(points: [Vector]) -> Shape? {
+  shape = try Shape.of(points)
+  is_centered = center_of(points).length() < 1e-6
+  if is_centered and volume_of(points).is_near(cube_volume, 1e-6) { shape } else { none }
 }
 
 fn volume_of(points: [Vector]) -> F64 {
