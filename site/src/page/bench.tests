@@ -1,5 +1,5 @@
 import test_tabs { BrowserTab, css, open_tab, role, wait }
-import ../helpers { covers, drag, odds, past_the_cube, share_painted, top }
+import ../helpers { covers, drag, odds, past_the_cube, point_at, share_painted, top }
 import ../paint/sprite { sprite_of }
 import ./handling { close_up }
 
@@ -85,4 +85,11 @@ test "a die's close-up is turned the way that a grip takes it to be" {
   tab = open_tab("/")
   sprite = sprite_of(:honey, Shape.cube().points.map(point => first_turn.rotate(point)), close_up)
   expect share_painted(tab, role(:img, "The Honey die"), picture_size, sprite) > 0.9
+}
+
+test "the word at the pointer changes with the tool" {
+  tab = open_tab("/")
+  point_at(tab, "Sky", top)
+  tab.press_in("Thumb", "enter")
+  expect tab.texts(css(".cue text")) == ["dent"]
 }
