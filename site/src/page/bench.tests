@@ -1,5 +1,7 @@
 import test_tabs { BrowserTab, css, open_tab, role, wait }
-import ../helpers { covers, drag, odds, past_the_cube, point_at, share_painted, top }
+import ../helpers {
+  beside, covers, drag, odds, past_the_cube, point_at, share_painted, top, top_edge,
+}
 import ../paint/sprite { sprite_of }
 import ./handling { close_up }
 
@@ -92,4 +94,29 @@ test "the word at the pointer changes with the tool" {
   point_at(tab, "Sky", top)
   tab.press_in("Thumb", "enter")
   expect tab.texts(css(".cue text")) == ["dent"]
+}
+
+// The cue's word, and where its arrow is and points.
+fn cue_of(tab: BrowserTab) -> (Text, Text?)? {
+  word = try tab.texts(css(".cue text")).first()
+  (word, tab.attribute(css(".cue path"), "transform"))
+}
+
+test "a resting pointer's cue is what a fresh look would give, whatever has changed under it" {
+  set_time_limit(120s)
+  tab = open_tab("/")
+  tab.set_frame_rate(4)
+  drag(tab, "Sky", top, 0.0, 70.0)
+  for button in ["Undo", "Thumb", "Pat Sky's 3s flatter", "Pinch", "Cubes again"] {
+    // Only a slab reaches the first of these spots.
+    spot = if button == "Undo" { past_the_cube } else { top_edge }
+    tab.focus(button)
+    point_at(tab, "Sky", spot)
+    tab.press("enter")
+    resting = cue_of(tab)
+    point_at(tab, "Sky", beside)
+    point_at(tab, "Sky", spot)
+    expect resting == cue_of(tab)
+    expect (resting is none) == (button == "Undo")
+  }
 }
