@@ -33,28 +33,26 @@ pub view Bench(die: Die, tool: Tool) {
   // The pointers that are down, of which there are at most two.
   var pointers = Map<Int, Spot>()
 
-  // Where the pointer is hovering, and what a press there would take hold of.
-  var offer: (Spot, Grip)? = none
+  // Where the pointer is hovering, or the keys are aimed.
+  var aim: Spot? = none
 
   live edition = session.game.edition_of(die)
+  live shape = session.game.shape_of(die)
 
-  fn shape() -> Frozen<Shape> { session.game.shape_of(die) }
+  // What a press at the aim would take hold of.
+  live offer = if @aim is some(spot) { grip_at(tool, @shape.value, @turn, spot) } else { none }
 
-  fn hover(spot: Spot) {
-    @offer = grip_at(tool, shape().value, @turn, spot).map(grip => (spot, grip))
-  }
-
-  fn take_hold(grip: Grip) { @hold = Hold { grip, shape: shape(), edition: @edition } }
+  fn take_hold(grip: Grip) { @hold = Hold { grip, shape: @shape, edition: @edition } }
 
   fn press(event: PointerEvent) {
     if event.button != 0 or @pointers.size == 2 { return }
     spot = spot_of(event)
     @pointers[event.id] = spot
-    @offer = none
+    @aim = none
     if @pointers.values() is [first, second] {
-      take_hold(grip_between(shape().value, @turn, second - first))
+      take_hold(grip_between(@shape.value, @turn, second - first))
       @gesture = :squeezing((second - first).length())
-    } else if grip_at(tool, shape().value, @turn, spot) is some(grip) {
+    } else if grip_at(tool, @shape.value, @turn, spot) is some(grip) {
       take_hold(grip)
       @gesture = :dragging(spot)
     } else {
@@ -64,7 +62,7 @@ pub view Bench(die: Die, tool: Tool) {
 
   fn move(event: PointerEvent) {
     spot = spot_of(event)
-    if @pointers.is_empty() { hover(spot) }
+    if @pointers.is_empty() { @aim = spot }
     last = @pointers.get(event.id) else return
     @pointers[event.id] = spot
     match @gesture {
@@ -108,12 +106,12 @@ pub view Bench(die: Die, tool: Tool) {
     }
 
     event.prevent_default()
-    hover(middle)
+    @aim = middle
   }
 
   fn nudge(outward: F64) {
-    grip = grip_at(tool, shape().value, @turn, middle) else return
-    _ = session.reshape(die, grip.dragged(shape().value, @turn, grip.way_out(@turn) * outward))
+    grip = grip_at(tool, @shape.value, @turn, middle) else return
+    _ = session.reshape(die, grip.dragged(@shape.value, @turn, grip.way_out(@turn) * outward))
   }
 
   <div
@@ -128,13 +126,13 @@ pub view Bench(die: Die, tool: Tool) {
     on.pointermove={move(event)}
     on.pointerup={release(event)}
     on.pointercancel={release(event)}
-    on.pointerleave={@offer = none}
-    on.blur={@offer = none}
+    on.pointerleave={@aim = none}
+    on.blur={@aim = none}
     on.keydown={press_key(event)}
   >
     <Portrait die={die} turn={@turn} is_held={@gesture is not none}/>
-    if @offer is some((spot, grip)) {
-      <Cue spot={spot} way_out={grip.way_out(@turn)} promise={grip.promise(shape().value)}/>
+    if (@aim, @offer) is (some(spot), some(grip)) {
+      <Cue spot={spot} way_out={grip.way_out(@turn)} promise={grip.promise(@shape.value)}/>
     }
   </div>
 }
