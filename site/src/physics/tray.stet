@@ -76,16 +76,23 @@ pub fn Tray.scoop(edit self, place: Vector) {
 
 // Moves the hand, if the dice are held.
 pub fn Tray.move_hand(edit self, place: Vector) {
+  claim if (old @phase) is :held(_) { @phase is :held(_) } else { identical(@phase, old @phase) }
+
   if edit @phase is :held(hand) { hand.place = place }
 }
 
 // Lets go of the dice at the hand's own speed, if they're held.
 pub fn Tray.release(edit self, edit rng: Rng) {
+  claim if (old @phase) is :held(_) { @phase is :thrown } else { identical(self, old self) }
+
   if @phase is :held(hand) { @fling(hand.velocity(), edit rng) }
 }
 
 // The dice always get a hop and a spin, so that they can't be placed on a chosen face.
 pub fn Tray.fling(edit self, velocity: Vector, edit rng: Rng) {
+  // Each throw gets its own six seconds.
+  claim @phase is :thrown and @seconds == 0.0
+
   middle = (@pieces[0].body.position + @pieces[1].body.position + @pieces[2].body.position) / 3.0
   for edit piece in @pieces {
     // They fan out, so that flat ones don't all land in a heap.
@@ -118,6 +125,8 @@ fn Tray.start(edit self, phase: Phase) {
 
 // Gives a die the shape that a knock has left it in, and lets its throw go on.
 pub fn Tray.dent(edit self, die: Die, shape: Shape) {
+  claim identical(@phase, old @phase) and identical(@seconds, old @seconds)
+
   edit piece = @pieces[Int(die)]
   piece = Piece { ..Piece(shape, piece.body), jiggle: piece.jiggle, last_bump: piece.last_bump }
 }

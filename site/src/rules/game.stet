@@ -65,6 +65,11 @@ pub fn Game.record(edit self, thrower: Thrower, editions: Editions, round: Round
     }
   }
 
+  // It still counts for the dice that weren't reshaped, and for the duel between them.
+  spec rest = (old @without_old_shapes(round, editions))
+  claim if thrower == :copies { @copies == recorded(old @copies, rest) }
+  claim if thrower == :player { @player == recorded(old @player, rest) }
+
   current = @without_old_shapes(round, editions)
   match thrower {
     :copies => @copies.record(current)
