@@ -1,7 +1,7 @@
 import random
 import test_tabs { css, open_tab, wait }
 import vectors { vec3 }
-import ../helpers { bouts, covers, drag, odds, past_the_cube, reload_with, top }
+import ../helpers { bouts, covers, drag, odds, past_the_cube, reload_with, scores, top }
 import ../physics/body { random_vector }
 import ../putty/molding { patted, thumbed }
 
@@ -135,4 +135,26 @@ test "any molded die comes back exactly, and none whose putty was moved off cent
     is_as_saved = loaded[0].value == shape
     expect is_as_saved and [1, 2].all(at => loaded[at].value.is_cube())
   }
+}
+
+// An arrow's three standard deviations take it for granted that no batch repeats another's luck.
+test "each batch of copies has luck of its own" {
+  set_time_limit(120s)
+  tab = open_tab("/")
+  tab.set_frame_rate(4)
+
+  // After this long, each score stays told from the same side.
+  wait(1s)
+  var batches = List<List<Int>>(), last = scores(tab)
+  for _ in 0..40 {
+    while scores(tab) == last { wait(25ms) }
+    now = scores(tab)
+    batches.push([0, 1, 2].map(at => now[at].0 - last[at].0))
+    last = now
+  }
+
+  // Of 50 bouts, a die wins 27.8 on average, with a variance of 12.3. Two batches give the same
+  // three counts about once in 2,000 pairs.
+  variance = batches.flat_map(wins => wins).sum(won => (F64(won) - 27.8).powi(2)) / 120.0
+  expect variance.is_near(12.3, 4.5) and Set.of(batches).size >= 37
 }
