@@ -16,7 +16,12 @@ It's written in Stet, whose pages are experimental, and has been tried only in C
 ## Open questions
 
 - **Should a sharp wedge count when it stands on its thick end?** It lies flat, but from above it shows mostly the number on its sloping faces. It's cocked, so that a die is never given a number other than the one that it shows. A blunt wedge counts.
-- **Should the arrows foretell the tray?** They go by the copies, which are more loaded than the same die is in the tray, by up to about 18 points (see below). Giving the copies walls should narrow that, but would change every puzzle's odds.
+- **Should the arrows foretell the tray?** They go by the copies, which are more loaded than the same die is in the tray, by up to about 18 points (see below). That can turn a solid arrow around: with its 8s patted four times, Honey beats Coral in 55% of the copies' bouts and about 48% of tosses. Giving the copies walls should narrow the gap, but would change every puzzle's odds.
+- **Does a numeral have to stay legible?** A face keeps its number and about a quarter of its area, but ten well-aimed strokes of the thumb can squeeze the numeral itself to a twentieth, where it can't be read. The putty could stiffen sooner, but saved dice that are past the new limit would then come back as cubes.
+- **Should a throw that dents a die count?** It does, for the shape that the die lands in, though it began with the old one. That's at most one bout in each duel, since the next dent clears it. It could be void instead, and then a hurl would hardly ever count.
+- **Is three standard deviations strict enough?** The rule is applied after every batch. So of arrows between evenly matched dice, about 3% are solid for a while, and 0.3% end that way. A stricter rule would leave close arrows dotted for longer.
+- **Should Undo outlast a reload?** It doesn't, so a reload after Cubes again or a hurl loses the earlier shapes for good. There's no Redo either, and a drag that ends where it began still uses up a step.
+- **Should the keyboard smear putty sideways?** It can push and pull at any spot, but only a pointer can drag the thumb across the surface, or choose a fling's direction and speed. No puzzle needs those.
 
 ## The rules that it keeps
 
@@ -29,17 +34,18 @@ It's written in Stet, whose pages are experimental, and has been tried only in C
 **A throw counts only when the die has settled clearly on one face.** It has to be still and touching the felt, with one face within 20° of flat and every other at least 45° from it. It also has to show the number that it rests on, which means that more of that number's two faces is seen from straight above than of any other's. Otherwise it's cocked, as is a die that's still moving after six seconds.
 - Proved: a die is given a number exactly when those measurements say so. A bout is won by the higher number, and only if both dice have one.
 - Proved: a die is still once it has gone a quarter of a second at under 0.08 half widths and 0.08 radians a second. A faster moment starts that wait again.
-- Proved: the tray reads a throw once, as soon as all three dice are still or six seconds are up. Scooping, dropping or remolding the dice ends a throw unread.
+- Proved: the tray reads a throw once, as soon as all three dice are still or six seconds are up. Scooping, dropping or remolding the dice ends a throw unread, and a dent doesn't.
 - Tested: the physics, the measurements that it takes, and the timing of the six seconds, in the tray and for the copies.
-- Tested: a die in the tray is drawn with its own shape, as it landed, and the numeral on top of a cube is the one on its tag. Seen from straight above, battered and molded dice that count show more of their number than of any other. What a lump hides is left out. That's measured on a grid, to within about 1% of a cube's top, so a closer tie can go either way.
+- Tested: a throw hardly depends on the one before, even if it's a mere tap. The chance of repeating a number is within seven points of what it would be anyway. A pointer that doesn't move dents no cube.
+- Tested: a die in the tray is drawn with its own shape, as it landed, and the numeral on top of a cube is the one on its tag. Seen from straight above, battered and molded dice that count show more of their number than of any other. What a lump hides is left out. That's measured on a grid, to within about 1% of a cube's top, so a closer tie can go either way. The page's camera looks from 60° above the felt, where a near side shows too.
 
 **Reshaping a die clears every tally made with its old shape.** That's its own odds and its two duels, for the copies and for your own throws, whether it was molded, dented, or changed by Undo or another tab. The duel between the other two stands.
-- Proved: reshaping clears just those tallies. A throw that's marked as made with an older shape adds nothing to that die's tallies, and one with the current shapes is counted.
+- Proved: reshaping clears just those tallies. A throw that's marked as made with an older shape adds nothing to that die's tallies, and still counts for the dice whose shapes are current.
 - Tested: the page marks each throw with the right shapes, rolls those shapes in the tray, and shows what was tallied.
 
 **An arrow is solid only when luck can't well explain its lead,** which is taken to be three standard deviations.
 - Proved: a lead is called by that rule. A circle or a champion is found exactly when the leads say so, and so is a die that loses to both, unless there's a champion to name.
-- Tested: the arrows and the headline show what was found, and a cube's copies are fair. Nothing checks that one batch of copies is independent of the next.
+- Tested: the arrows and the headline show what was found, a cube's copies are fair, and batches of them vary as independent ones would.
 
 **A puzzle is solved when the copies do what its card asks,** once each duel has had 4,000 bouts, void ones included. Percentages are compared as the page shows them, so 89.5% is 90%. Cocked throws are left out of Loaded's and Tight circle's.
 - Proved: each puzzle's goal is met exactly then, and a percentage is rounded to the nearest.
@@ -63,13 +69,13 @@ A copy rolls out on an open floor. In the tray a wall cuts the roll short, so a 
 | The ends of a short bar | 10% | 20% |
 | The sloping faces of a blunt wedge | 68% | 58% |
 
-So your own throws needn't bear out a close arrow. It's tested that each figure holds to within four points, and that a die which meets no wall and no other die lands exactly as a copy would. Hurls and flings by hand aren't compared.
+So your own throws needn't bear out a close arrow. It's tested that each figure holds to within four points, and that a die which meets no wall and no other die lands exactly as a copy would. Hurls and flings by hand aren't tested against the copies.
 
 ## Choices that the brief left open
 
 - A copy is thrown alone on an open floor, with the tray's physics, and takes no dents. So each is a trial of the very same shape.
 - The arrows count only copies. Your own throws are tallied under the tray.
-- A throw that dents a die counts for the shape that it lands in. One during which you mold a die, or scoop the dice up again, doesn't count.
+- A throw during which you mold a die, or scoop the dice up again, doesn't count.
 - A die moves as a rigid body on springy contacts. Its jiggle is only drawn, and doesn't affect how it lands.
 - A shape is saved as soon as it changes, and every tab shows the same dice. Tallies and Undo aren't saved. Undo goes back 100 steps, and never past a change that another tab made.
 

@@ -6,7 +6,7 @@ import ./mesh { Corner, Triangle, Vector, mesh }
 pub const thinnest = 0.3
 pub const widest = 2.5
 
-// A face starts with an area of about 3.5, and its number is still legible at this size.
+// A face starts with an area of about 3.5. Its numeral can shrink by more than the face does.
 const smallest_face = 0.8
 const smallest_triangle = 0.0004
 
@@ -18,7 +18,7 @@ pub type Shape { pub readonly points: List<Vector> }
   claim every point in @points { 0.3 <= point.length() <= 2.5 }
   claim every face: Face { is_sound(@points, face) }
 
-// A face is sound if all of it looks away from the die's middle, and it has room for its number.
+// A face is sound if all of it looks away from the die's middle, and it hasn't been crushed.
 spec fn is_sound(points: [Vector], face: Face) -> Bool {
   triangles = mesh.faces[Int(face)]
   (every at in 0..triangles.size { looks_outward(points, triangles[at]) })
