@@ -17,7 +17,7 @@ It's written in Stet, whose pages are experimental, and has been tried only in C
 
 - **Should a sharp wedge count when it stands on its thick end?** It lies flat, but from above it shows mostly the number on its sloping faces. It's cocked, so that a die is never given a number other than the one that it shows. A blunt wedge counts.
 - **Should the arrows foretell the tray?** They go by the copies, which are more loaded than the same die is in the tray, by up to about 18 points (see below). That can turn a solid arrow around: with its 8s patted four times, Honey beats Coral in 55% of the copies' bouts and about 48% of tosses. Giving the copies walls should narrow the gap, but would change every puzzle's odds.
-- **Does a numeral have to stay legible?** A face keeps its number and about a quarter of its area, but ten well-aimed strokes of the thumb can squeeze the numeral itself to a twentieth, where it can't be read. The putty could stiffen sooner, but saved dice that are past the new limit would then come back as cubes.
+- **Does a numeral have to stay legible?** A face keeps its number and nearly a quarter of its area at the least, but ten well-aimed strokes of the thumb can squeeze the numeral itself to a twentieth, where it can't be read. The putty could stiffen sooner, but saved dice that are past the new limit would then come back as cubes.
 - **Should a throw that dents a die count?** It does, for the shape that the die lands in, though it began with the old one. That's at most one bout in each duel, since the next dent clears it. It could be void instead, and then a hurl would hardly ever count.
 - **Is three standard deviations strict enough?** The rule is applied after every batch. So of arrows between evenly matched dice, about 3% are solid for a while, and 0.3% end that way. A stricter rule would leave close arrows dotted for longer.
 - **Should Undo outlast a reload?** It doesn't, so a reload after Cubes again or a hurl loses the earlier shapes for good. There's no Redo either, and a drag that ends where it began still uses up a step.

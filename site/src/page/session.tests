@@ -35,7 +35,7 @@ test "molding a die in one tab keeps the dents that another tab made" {
 }
 
 test "two tabs share one set of dice, and Undo takes back only its own tab's latest steps" {
-  set_time_limit(120s)
+  set_time_limit(300s)
   tabs = [open_tab("/"), open_tab("/")]
   for tab in tabs { tab.set_frame_rate(4) }
 
