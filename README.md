@@ -15,13 +15,7 @@ It's written in Stet, whose pages are experimental, and has been tried only in C
 
 ## Open questions
 
-- **Should a sharp wedge count when it stands on its thick end?** It lies flat, but from above it shows mostly the number on its sloping faces. It's cocked, so that a die is never given a number other than the one that it shows. A blunt wedge counts.
 - **Should the arrows foretell the tray?** They go by the copies, which are more loaded than the same die is in the tray, by up to about 18 points (see below). That can turn a solid arrow around: with its 8s patted four times, Honey beats Coral in 55% of the copies' bouts and about 48% of tosses. Giving the copies walls should narrow the gap, but would change every puzzle's odds.
-- **Does a numeral have to stay legible?** A face keeps its number and nearly a quarter of its area at the least, but ten well-aimed strokes of the thumb can squeeze the numeral itself to a twentieth, where it can't be read. The putty could stiffen sooner, but saved dice that are past the new limit would then come back as cubes.
-- **Should a throw that dents a die count?** It does, for the shape that the die lands in, though it began with the old one. That's at most one bout in each duel, since the next dent clears it. It could be void instead, and then a hurl would hardly ever count.
-- **Is three standard deviations strict enough?** The rule is applied after every batch. So of arrows between evenly matched dice, about 3% are solid for a while, and 0.3% end that way. A stricter rule would leave close arrows dotted for longer.
-- **Should Undo outlast a reload?** It doesn't, so a reload after Cubes again or a hurl loses the earlier shapes for good. There's no Redo either, and a drag that ends where it began still uses up a step.
-- **Should the keyboard smear putty sideways?** It can push and pull at any spot, but only a pointer can drag the thumb across the surface, or choose a fling's direction and speed. No puzzle needs those.
 
 ## The rules that it keeps
 
@@ -77,7 +71,12 @@ So your own throws needn't bear out a close arrow. It's tested that each figure 
 - The arrows count only copies. Your own throws are tallied under the tray.
 - A throw during which you mold a die, or scoop the dice up again, doesn't count.
 - A die moves as a rigid body on springy contacts. Its jiggle is only drawn, and doesn't affect how it lands.
-- A shape is saved as soon as it changes, and every tab shows the same dice. Tallies and Undo aren't saved. Undo goes back 100 steps, and never past a change that another tab made.
+- A throw that dents a die counts for the shape that it lands in. That's at most one bout in each duel, since the next dent clears it.
+- A sharp wedge that stands on its thick end is cocked. It lies flat, but from above it shows mostly the number on its sloping faces. A blunt wedge counts.
+- Three standard deviations is strict enough for a solid arrow. The rule is applied after every batch, so of arrows between evenly matched dice, about 3% are solid for a while, and 0.3% end that way.
+- A shape is saved as soon as it changes, and every tab shows the same dice. Tallies and Undo aren't saved, so Undo doesn't outlast a reload. It goes back 100 steps, and never past a change that another tab made. A drag that ends where it began may use a step.
+- The keyboard can push and pull at any spot, but only a pointer can smear putty sideways or aim a fling. No puzzle needs those.
+- A limit: a numeral may be squeezed past reading, as by ten well-aimed strokes of the thumb. Its face keeps the number, and the tag gives it.
 
 ## The code
 
