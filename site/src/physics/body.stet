@@ -92,9 +92,12 @@ pub fn Body.touching(self, solid: Solid, plane: Plane) -> Contact? {
   if own.offset < -solid.radius { return none }
 
   var patch = Patch()
-  for foot in solid.feet {
-    depth = own.depth_of(foot)
-    if depth > 0.0 { patch.add(foot, depth) }
+  for row in solid.rows {
+    if row.is_clear_of(own) { continue }
+    for foot in row.feet {
+      depth = own.depth_of(foot)
+      if depth > 0.0 { patch.add(foot, depth) }
+    }
   }
 
   patch.contact(self, plane.normal)

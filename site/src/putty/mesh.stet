@@ -26,6 +26,8 @@ pub data Mesh {
   faces: List<List<Triangle>>,
   // The points on every other line of the grid, which are enough for a die to roll on.
   feet: List<Int>,
+  // The same feet in the same order, split where they begin a new line of the grid.
+  rows: List<List<Int>>,
 }
 
 pub const mesh: Mesh = weave()
@@ -39,14 +41,17 @@ pub fn outward(face: Face) -> Vector {
 }
 
 fn weave() -> Mesh {
-  var woven = Mesh { cube: [], faces: [], feet: [] }
+  var woven = Mesh { cube: [], faces: [], feet: [], rows: [] }
   var points = Map<(Int, Int, Int), Int>()
   for face in Face.all {
     var corners = List<Corner>()
     for row in 0..=cells {
+      first_foot = woven.feet.size
       for column in 0..=cells {
         corners.push(woven.corner_at(edit points, face, column, row))
       }
+
+      if woven.feet.size > first_foot { woven.rows.push(woven.feet[first_foot..].list()) }
     }
 
     woven.faces.push(triangles_of(corners))
