@@ -238,3 +238,17 @@ test "each arrow's head is nearer the die that loses" {
   expect to_honey.y > shafts[0].y + 40.0 and to_sky.x < shafts[1].x
   expect back_to_sky.y > shafts[2].y + 40.0 and back_to_sky.x < to_sky.x < to_honey.x
 }
+
+// In 4,000 tosses of these dice, Coral wins 52% of its bouts with Honey, and Sky 64% with Coral.
+test "after three pats on Coral's 2s, no solid arrow points against the tray" {
+  set_time_limit(120s)
+  tab = open_tab("/")
+  tab.set_frame_rate(10)
+  for _ in 0..3 { tab.click("Pat Coral's 2s flatter") }
+  wait_for_the_copies(tab)
+  [coral_and_honey, _, sky_and_coral] = tab.texts(css(".score span")) else panic("there are three")
+  expect coral_and_honey != "Honey beats Coral" and sky_and_coral == "Sky beats Coral"
+  (wins, losses) = scores(tab)[2]
+  expect (100.0 * F64(wins) / F64(wins + losses)).is_near(64.0, 3.0)
+  expect tab.is_visible("0 of 5 solved")
+}
