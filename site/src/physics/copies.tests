@@ -1,9 +1,10 @@
 import ../putty/molding { patted, pinched, thumbed }
 import ../putty/shape { Shape }
-import ../rules/dice { Die }
+import ../rules/dice { Die, Face }
+import ../rules/tally { Tally }
 import ./body { Turn }
 import ./helpers { play_with, throw_at }
-import ./tray { toss_speed }
+import ./tray { hurl_speed, toss_speed }
 
 const up = vec3(0.0, 0.0, 1.0)
 
@@ -105,4 +106,69 @@ test "a squashed die leans the same way in the tray as its copies do, but less" 
   for _ in 0..500 { tosses.push(throw_at(edit play, toss_speed)) }
   expect upright_share(tosses).is_near(in_tray, 4.0)
   expect upright_share(throw_rounds([Solid.of(shape); 3], 500, 1)).is_near(of_copies, 4.0)
+}
+
+fn tally_of(rounds: [Round]) -> Tally {
+  var tally = Tally()
+  for round in rounds { tally.record(round) }
+  tally
+}
+
+// The copies come in batches, as they do on the page.
+fn copies_of(shapes: [Shape], batches: Size) -> Tally {
+  solids = shapes.map(shape => Solid.of(shape))
+  tally_of(List.filled_by(batches, seed => throw_rounds(solids, 50, seed)).flat_map(batch => batch))
+}
+
+fn tosses_of(shapes: [Shape], count: Size) -> Tally {
+  var play = play_with(shapes, 1000), rounds = List<Round>()
+  for _ in 0..count { rounds.push(throw_at(edit play, toss_speed)) }
+  tally_of(rounds)
+}
+
+// Each share is a part and a whole. They have to be within `points` of each other, unless there are
+// so few throws that three standard deviations of luck come to more.
+fn expect_close(foretold: (Int, Int), tossed: (Int, Int), points: F64) {
+  luck = 150.0 * (1.0 / F64(foretold.1) + 1.0 / F64(tossed.1)).sqrt()
+  expect share_of(foretold.0, foretold.1).is_near(share_of(tossed.0, tossed.1), max(points, luck))
+}
+
+fn share_of(part: Int, whole: Int) -> F64 { 100.0 * F64(part) / F64(whole) }
+
+type Kind = slab | bar | wedge | lump | battered
+
+// Slabs and bars are drawn mild, since an extreme one lands the same way however it's thrown.
+fn drawn(kind: Kind, edit rng: Rng) -> Shape {
+  (cube, face, amount) = (Shape.cube(), Face.all[rng.below(6)], rng.float())
+  spot = cube.points[rng.below(cube.points.size)]
+  match kind {
+    :slab => pinched(cube, face, up * 0.0, 0.1 + 0.3 * amount)
+    :bar => pinched(cube, face, up * 0.0, -0.1 - 0.4 * amount)
+    :wedge => pinched(cube, face, vec3(0.8, 0.8, 0.8), 0.3 + 0.4 * amount)
+    :lump => thumbed(cube, spot, spot * (0.3 + 0.5 * amount))
+    :battered => {
+      var play = play_with([cube; 3], rng.below(1000))
+      for _ in 0..4 { _ = throw_at(edit play, hurl_speed) }
+      play.shapes[0].value
+    }
+  }
+}
+
+// Each kind of shape takes each die's place once, since the three leave the hand differently.
+test "the copies foretell Toss, to four points for a number and three for an arrow" {
+  set_time_limit(300s)
+  first = each(0..5)
+  var rng = random.new(first), shapes = List<Shape>()
+  for at in 0..3 { shapes.push(drawn(Kind.all[(first + at) % 5], edit rng)) }
+
+  (copies, tosses) = (copies_of(shapes, 80), tosses_of(shapes, 6000))
+  for die in Die.all {
+    (foretold, tossed) = (copies.landings_of(die), tosses.landings_of(die))
+    for axis, count in foretold.shown {
+      expect_close((count, foretold.counted()), (tossed.shown[axis], tossed.counted()), 4.0)
+    }
+
+    (arrow, record) = (copies.duel_of(die), tosses.duel_of(die))
+    expect_close((arrow.wins, arrow.counted()), (record.wins, record.counted()), 3.0)
+  }
 }
