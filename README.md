@@ -15,7 +15,7 @@ It's written in Stet, whose pages are experimental, and has been tried only in C
 
 ## Open questions
 
-- **Should the arrows foretell the tray?** They go by the copies, which are more loaded than the same die is in the tray, by up to about 18 points (see below). That can turn a solid arrow around: with its 8s patted four times, Honey beats Coral in 55% of the copies' bouts and about 48% of tosses. Giving the copies walls should narrow the gap, but would change every puzzle's odds.
+- **Should the same pats load each die alike?** Under Toss they don't, since each die has its own place in the hand. The ticket's third case has Sky's 7s coming up 48%, 57% and 81% of the time after three, five and ten pats. Those are Coral's figures, and about the average of the three dice. Toss gives Sky 52%, 64% and 87%, and so do the copies, since they have to foretell it. Shuffling the places would give the case's figures, but it would change Toss, and move the second case's 64% to about 69%.
 
 ## The rules that it keeps
 
@@ -29,13 +29,17 @@ It's written in Stet, whose pages are experimental, and has been tried only in C
 - Proved: a die is given a number exactly when those measurements say so. A bout is won by the higher number, and only if both dice have one.
 - Proved: a die is still once it has gone a quarter of a second at under 0.08 half widths and 0.08 radians a second. A faster moment starts that wait again.
 - Proved: the tray reads a throw once, as soon as all three dice are still or six seconds are up. Scooping, dropping or remolding the dice ends a throw unread, and a dent doesn't.
-- Tested: the physics, the measurements that it takes, and the timing of the six seconds, in the tray and for the copies.
+- Tested: the physics, the measurements that it takes, and the timing of the six seconds. The shortcuts that it takes find exactly the contacts that trying every point would.
 - Tested: a throw hardly depends on the one before, even if it's a mere tap. The chance of repeating a number is within seven points of what it would be anyway. A pointer that doesn't move dents no cube.
 - Tested: a die in the tray is drawn with its own shape, as it landed, and the numeral on top of a cube is the one on its tag. Seen from straight above, battered and molded dice that count show more of their number than of any other. What a lump hides is left out. That's measured on a grid, to within about 1% of a cube's top, so a closer tie can go either way. The page's camera looks from 60° above the felt, where a near side shows too.
 
 **Reshaping a die clears every tally made with its old shape.** That's its own odds and its two duels, for the copies and for your own throws, whether it was molded, dented, or changed by Undo or another tab. The duel between the other two stands.
 - Proved: reshaping clears just those tallies. A throw that's marked as made with an older shape adds nothing to that die's tallies, and still counts for the dice whose shapes are current.
 - Tested: the page marks each throw with the right shapes, rolls those shapes in the tray, and shows what was tallied.
+
+**The copies foretell Toss.** Luck aside, a number's share among them is within four points of its share under Toss, and an arrow is within three. They're tossed together in a tray of their own, by the code that Toss uses. Hurls and flings by hand needn't agree.
+- Tested: those limits, for drawn slabs, bars, wedges, lumps and battered dice. Given the same luck, the copies land exactly as tosses do.
+- The tallies that stand when another die is reshaped were thrown beside its old shape, and new throws are added to them. In the cases tried, one neighbor's shape moved an arrow by two points at most, and the worst of those is tested. Two neighbors' moved a number by just under four. How often a die is cocked can lag by more, since it may land on a wide slab.
 
 **An arrow is solid only when luck can't well explain its lead,** which is taken to be three standard deviations.
 - Proved: a lead is called by that rule. A circle or a champion is found exactly when the leads say so, and so is a die that loses to both, unless there's a champion to name.
@@ -50,24 +54,9 @@ It's written in Stet, whose pages are experimental, and has been tried only in C
 
 Nothing about the drawing or the page's handlers is proved, and the sound isn't tested beyond its switch.
 
-## How the copies differ from the tray
-
-A copy rolls out on an open floor. In the tray a wall cuts the roll short, so a die has less chance to find its broadest face. A squashed die leans the same way in both, but less in the tray. This is how often one pair of faces came up, of 3,000 to 6,000 landings each way:
-
-| The pair of faces | Copies | Toss |
-|-|-:|-:|
-| Any on a cube | 33% | 33% |
-| Patted three times | 59% | 48% |
-| Patted five times | 74% | 57% |
-| Patted ten times | 92% | 81% |
-| The ends of a short bar | 10% | 20% |
-| The sloping faces of a blunt wedge | 68% | 58% |
-
-So your own throws needn't bear out a close arrow. It's tested that each figure holds to within four points, and that a die which meets no wall and no other die lands exactly as a copy would. Hurls and flings by hand aren't tested against the copies.
-
 ## Choices that the brief left open
 
-- A copy is thrown alone on an open floor, with the tray's physics, and takes no dents. So each is a trial of the very same shape.
+- The copies take no dents, so each throw of them is a trial of the very same shapes.
 - The arrows count only copies. Your own throws are tallied under the tray.
 - A throw during which you mold a die, or scoop the dice up again, doesn't count.
 - A die moves as a rigid body on springy contacts. Its jiggle is only drawn, and doesn't affect how it lands.
@@ -90,6 +79,6 @@ It's all in site/src.
 | paint | A small renderer that shades the dice pixel by pixel, and the tray's picture |
 | page | The state, the gestures and the views |
 
-The copies are thrown in a worker. They and the renderer run as Wasm.
+The copies are thrown in a worker. They and the renderer run as Wasm. All 4,000 take about 4 seconds for cubes, and 9 to 13 for the widest slabs, which get in each other's way.
 
 The page uses Stet's look, icons, toasts and undo. It leaves out widgets/shortcuts, since its few keys belong to whichever die has the focus and not to the page, and extra/data_table, since its figures are labels on a diagram and not rows.

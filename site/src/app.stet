@@ -46,7 +46,7 @@ view Notes() {
       "Otherwise it's cocked, and its bouts aren't counted. "
       "An arrow is dotted while luck could explain its lead. "
       "Reshaping a die clears its odds and both of its arrows. "
-      "The copies roll on an open floor. The tray's walls cut a roll short, so a squashed die is less loaded there."
+      "The copies are thrown together in a tray like yours, just as Toss throws them, and take no dents. Hurls and flings by hand can go differently."
     </p>
     <p>
       <b>"No mouse? "</b>

@@ -112,7 +112,7 @@ test "patting a number flatter makes it come up more, on that die alone" {
   expect tab.texts(css(".odds b")) == ["2", "4", "9", "1", "6", "8", "3", "5", "7"]
   for _ in 0..5 { tab.click("Pat Honey's 6s flatter") }
   wait(1s)
-  expect odds(tab, "honey")[1] > 60 and 99 <= odds(tab, "honey").sum() <= 101
+  expect 49 <= odds(tab, "honey")[1] <= 57 and 99 <= odds(tab, "honey").sum() <= 101
   expect (odds(tab, "coral") + odds(tab, "sky")).all(share => 28 <= share <= 39)
 }
 
@@ -165,7 +165,7 @@ test "an arrow is dotted for as long as luck could explain its lead, even to the
   tab.set_frame_rate(10)
 
   // A Honey that shows 1 a quarter of the time is an even match for Coral.
-  for _ in 0..2 { tab.click("Pat Honey's 8s flatter") }
+  for _ in 0..4 { tab.click("Pat Honey's 8s flatter") }
   for _ in 0..20 {
     wait(200ms)
     for at, (wins, losses) in scores(tab) {

@@ -4,7 +4,6 @@ import storage
 import worker
 import extra/undo
 import ../physics/copies { throw_rounds }
-import ../physics/solid { Solid }
 import ../putty/mesh { Vector }
 import ../putty/shape { Shape }
 import ../rules/dice { Die }
@@ -13,6 +12,10 @@ import ../rules/standing { is_complete }
 import ../rules/tally { Round }
 
 const rounds_per_batch = 50
+
+// Batches start at least this far apart, which lets the eye follow the arrows as they make up their
+// minds.
+const batch_time = 40ms
 
 // The points of each die, in the order of `Die.all`.
 data SavedShapes { dice: List<List<Vector>> = [] }
@@ -84,14 +87,17 @@ task throw_copies {
 
   loop {
     (shapes, editions, seed) = (@game.shapes, @game.editions, Random.below(1 << 48))
-    rounds = await worker.run(() => throw_batch(shapes, seed)) else throw_batch(shapes, seed)
-    for round in rounds { @game.record(:copies, editions, round) }
+    next_start = Clock.monotonic() + batch_time
+    from_worker = await worker.run(() => throw_batch(shapes, seed))
 
-    // The pause spares the battery, and lets the eye follow the arrows as they make up their minds.
-    await sleep(40ms)
+    // Without a worker, a batch holds up the page, which then gets the whole pause to catch up.
+    pause = max(next_start - Clock.monotonic(), 0ms)
+    rounds = from_worker else throw_batch(shapes, seed)
+    for round in rounds { @game.record(:copies, editions, round) }
+    await sleep(pause)
   }
 }
 
 fn throw_batch(shapes: [Frozen<Shape>], seed: Int) -> List<Round> {
-  throw_rounds(shapes.map(shape => Solid.of(shape.value)), rounds_per_batch, seed)
+  throw_rounds(shapes.map(shape => shape.points), rounds_per_batch, seed)
 }

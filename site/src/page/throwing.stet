@@ -1,10 +1,8 @@
 // The state of the tray, and what joins it to the game: dents go one way and new shapes the other.
 import random
-import vectors { vec3 }
 import ../physics/body { tick }
-import ../physics/hand { hand_height }
 import ../physics/solid { feet_of }
-import ../physics/tray { Event, Knock, Tray }
+import ../physics/tray { Event, Knock, Tray, gathering_place, gathering_time }
 import ../putty/mesh { Vector }
 import ../putty/molding { knocked }
 import ../rules/dice { Die }
@@ -62,9 +60,9 @@ pub action throw_for_me(speed: F64) {
   restart if running
 
   thuds.warm_up()
-  scoop(vec3(-3.6, -1.0, hand_height))
-  await sleep(350ms)
-  @tray.fling(vec3(speed, speed * (0.4 * @rng.float() - 0.05), 0.0), edit @rng)
+  scoop(gathering_place)
+  await sleep(gathering_time)
+  @tray.fling_across(speed, edit @rng)
 }
 
 pub fn advance(seconds: F64) {

@@ -1,7 +1,7 @@
 import random
-import ../physics/body { Body, Turn, random_turn, random_vector }
+import ../physics/body { Body, Turn, random_vector }
 import ../physics/solid { Solid }
-import ../physics/helpers { Play, play_with, throw_at }
+import ../physics/helpers { Play, play_with, random_turn, roll_out, throw_at }
 import ../physics/tray { hurl_speed, toss_speed }
 import ../putty/mesh { mesh }
 import ../putty/molding { pinched, thumbed }
@@ -122,7 +122,7 @@ test "a die is cocked if a lump of another number hangs over its top and hides i
   shape = thumbed(shape, vec3(0.6, 1.1, -0.5), vec3(-0.8, -0.7, 0.0))
   solid = Solid.of(shape)
   var body = Body { position: up * solid.reach(-up), turn: Turn.identity() }
-  body.roll_out(solid)
+  roll_out(edit body, solid)
 
   drawn = shape.points.map(point => body.to_world(point))
   seen = seen_from_above(drawn)

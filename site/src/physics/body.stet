@@ -156,16 +156,6 @@ pub fn Body.fall(edit self, solid: Solid) {
   @stillness = if is_slow { @stillness + tick } else { 0.0 }
 }
 
-// Rolls on an open floor until it's still, or its time is up.
-pub fn Body.roll_out(edit self, solid: Solid) {
-  var seconds = 0.0
-  while seconds < longest_throw and not @is_still() {
-    if @touching(solid, floor) is some(contact) { @rebound(solid, contact) }
-    @fall(solid)
-    seconds += tick
-  }
-}
-
 // Holds the die to a gentle pace, in every direction but down.
 pub fn Body.calm(edit self) {
   sideways = at_most(vec3(@velocity.x, @velocity.y, 0.0), 6.0)
@@ -198,9 +188,3 @@ pub fn Body.view(self, solid: Solid) -> [F64; 3] {
 }
 
 pub fn random_vector(edit rng: Rng) -> Vector { vec3(rng.normal(), rng.normal(), rng.normal()) }
-
-// Every way of holding a die is equally likely.
-pub fn random_turn(edit rng: Rng) -> Turn {
-  Turn { parts: [rng.normal(), rng.normal(), rng.normal(), rng.normal()] }.normalize()
-    else Turn.identity()
-}

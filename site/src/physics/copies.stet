@@ -1,31 +1,30 @@
-// Throws copies of the dice where nobody sees them. Each copy is thrown alone on an open floor, and
-// keeps its shape, so that every throw is a trial of the same die.
+// Throws copies of the dice where nobody sees them. They're tossed together in a tray of their own,
+// just as Toss does it, since the walls, the other dice and a die's place in the hand all change
+// its odds. They take no dents, so that every throw is a trial of the same dice.
 import random { Rng }
-import vectors { vec3 }
-import ../rules/landing { Landing }
+import ../putty/mesh { Vector }
+import ../putty/shape { Shape }
 import ../rules/tally { Round }
-import ./body { Body, random_turn, random_vector }
-import ./solid { Solid }
+import ./body { tick }
+import ./tray { Event, Tray, gathering_place, gathering_time, toss_speed }
 
-export fn throw_rounds(solids: [Solid], count: Size, seed: Int) -> List<Round> {
-  var rng = random.new(seed), rounds = List<Round>()
-  for _ in 0..count {
-    var round = Round { landings: [none, none, none] }
-    for die, solid in solids { round.landings[die] = throw_copy(solid, edit rng) }
-    rounds.push(round)
-  }
+const gathering_ticks: Int = (F64(gathering_time.ms()) / 1000.0 / tick).round().to_int_clamped()
 
+// `dice` has the points of each die's shape, since a Shape itself can't be passed to Wasm.
+export fn throw_rounds(dice: [List<Vector>], count: Size, seed: Int) -> List<Round> {
+  shapes = dice.map(points => Frozen.of(Shape.restored(points) else panic("these were a shape's")))
+  var tray = Tray(shapes), rng = random.new(seed), rounds = List<Round>()
+  for _ in 0..count { rounds.push(toss(edit tray, edit rng)) }
   rounds
 }
 
-fn throw_copy(solid: Solid, edit rng: Rng) -> Landing {
-  var body = Body {
-    position: vec3(0.0, 0.0, 3.0),
-    turn: random_turn(edit rng),
-    velocity: vec3(10.0 + 8.0 * rng.float(), 0.0, 0.0),
-    angular_momentum: random_vector(edit rng) * 4.0,
+fn toss(edit tray: Tray, edit rng: Rng) -> Round {
+  var events = List<Event>()
+  tray.scoop(gathering_place)
+  for _ in 0..gathering_ticks { tray.advance(edit events) }
+  tray.fling_across(toss_speed, edit rng)
+  loop {
+    tray.advance(edit events)
+    if events.last() is some(:settled(round)) { return round }
   }
-
-  body.roll_out(solid)
-  body.landing(solid)
 }

@@ -1,19 +1,18 @@
-import ../putty/molding { patted, pinched, thumbed }
-import ../putty/shape { Shape }
+import vectors { vec3 }
+import ../putty/molding { pinched, thumbed }
 import ../rules/dice { Die, Face }
 import ../rules/tally { Tally }
-import ./body { Turn }
-import ./helpers { play_with, throw_at }
-import ./tray { hurl_speed, toss_speed }
+import ./helpers { pats, play_with, throw_at }
+import ./solid { Solid }
+import ./tray { hurl_speed }
 
 const up = vec3(0.0, 0.0, 1.0)
 
-// How often a shape lands on each face, and last how often it's cocked.
+// How often a shape lands on each face beside two cubes, and last how often it's cocked.
 fn outcomes(shape: Shape, throws: Size) -> [Int; 7] {
-  solid = Solid.of(shape)
-  var rng = random.new(1), counts = [0; 7]
-  for _ in 0..throws {
-    match throw_copy(solid, edit rng) {
+  var counts = [0; 7]
+  for round in throw_rounds([shape.points, Shape.cube().points, Shape.cube().points], throws, 1) {
+    match round.of(:coral) else panic("every die is thrown") {
       :on(face) => counts[Int(face)] += 1
       :cocked => counts[6] += 1
     }
@@ -30,11 +29,11 @@ test "a cube is fair, and is hardly ever cocked" {
   expect counts[6] <= 6
 }
 
-test "a slab lands on its broad faces, and a bar never on its ends" {
+test "a slab lands on its broad faces, and a bar seldom on its ends" {
   slab = outcomes(pinched(Shape.cube(), :top, up, 0.65), 200)
   expect slab[4] + slab[5] >= 190 and slab[4] >= 70 and slab[5] >= 70
   bar = outcomes(pinched(Shape.cube(), :top, up, -0.8), 200)
-  expect bar[4] + bar[5] == 0 and bar[..4].all(count => count >= 30)
+  expect bar[4] + bar[5] <= 5 and bar[..4].all(count => count >= 30)
 }
 
 test "a wedge can stand on its thick end, but not on its thin one" {
@@ -52,60 +51,19 @@ test "a die can't lie on a face that has a large lump" {
 }
 
 test "each die of a round is thrown with its own shape, and the seed decides the rest" {
-  cube = Solid.of(Shape.cube())
-  solids = [cube, Solid.of(pinched(Shape.cube(), :top, up, 0.9)), cube]
-  rounds = throw_rounds(solids, 20, 7)
+  cube = Shape.cube().points
+  dice = [cube, pinched(Shape.cube(), :top, up, 0.9).points, cube]
+  rounds = throw_rounds(dice, 20, 7)
   on_top = Die.all.map(die => rounds.count(round => round.of(die) is some(:on(:top | :bottom))))
   expect on_top[0] < 14 and on_top[1] == 20 and on_top[2] < 14
-  expect rounds == throw_rounds(solids, 20, 7)
-  expect rounds != throw_rounds(solids, 20, 8)
+  expect rounds == throw_rounds(dice, 20, 7)
+  expect rounds != throw_rounds(dice, 20, 8)
 }
 
 test "a cube's inertia is a little under a box's, the same about every axis" {
   inverse = Solid.of(Shape.cube()).inverse_inertia
   for moment in [inverse.x.x, inverse.y.y, inverse.z.z] { expect 0.6 < 1.0 / moment < 2.0 / 3.0 }
   expect inverse.x.y.abs() < 1e-9
-}
-
-test "a copy that's still moving after six seconds is cocked" {
-  solid = Solid.of(Shape.cube())
-  var body = Body { position: up * 5000.0, turn: Turn.identity() }
-  body.roll_out(solid)
-
-  // It has been falling all along, and gains a speed of 70 in each second.
-  expect (body.velocity.z / -70.0).is_near(6.0, 0.005)
-  expect body.landing(solid) == :cocked
-}
-
-fn patted_cube(times: Int) -> Shape {
-  var shape = Shape.cube()
-  for _ in 0..times { shape = patted(shape, 2) }
-  shape
-}
-
-// Of the landings that count, the percentage that are on the top or the bottom.
-fn upright_share(rounds: [Round]) -> F64 {
-  landings = rounds.flat_map(round => round.landings.list())
-  upright = landings.count(landing => landing is some(:on(:top | :bottom)))
-  100.0 * F64(upright) / F64(landings.count(landing => landing is some(:on(_))))
-}
-
-// README.md gives these figures. A share of 1,500 landings has a standard deviation of up to 1.3.
-test "a squashed die leans the same way in the tray as its copies do, but less" {
-  set_time_limit(120s)
-  (shape, of_copies, in_tray) = match each(0..6) {
-    0 => (Shape.cube(), 33.3, 33.3)
-    1 => (patted_cube(3), 59.0, 48.0)
-    2 => (patted_cube(5), 74.0, 57.0)
-    3 => (patted_cube(10), 92.0, 81.0)
-    4 => (pinched(Shape.cube(), :top, up, -0.2), 10.0, 20.0)
-    else => (pinched(Shape.cube(), :top, vec3(0.8, 0.0, 1.0), 0.45), 68.0, 58.0)
-  }
-
-  var play = play_with([shape; 3], 1), tosses = List<Round>()
-  for _ in 0..500 { tosses.push(throw_at(edit play, toss_speed)) }
-  expect upright_share(tosses).is_near(in_tray, 4.0)
-  expect upright_share(throw_rounds([Solid.of(shape); 3], 500, 1)).is_near(of_copies, 4.0)
 }
 
 fn tally_of(rounds: [Round]) -> Tally {
@@ -116,8 +74,8 @@ fn tally_of(rounds: [Round]) -> Tally {
 
 // The copies come in batches, as they do on the page.
 fn copies_of(shapes: [Shape], batches: Size) -> Tally {
-  solids = shapes.map(shape => Solid.of(shape))
-  tally_of(List.filled_by(batches, seed => throw_rounds(solids, 50, seed)).flat_map(batch => batch))
+  dice = shapes.map(shape => shape.points)
+  tally_of(List.filled_by(batches, seed => throw_rounds(dice, 50, seed)).flat_map(batch => batch))
 }
 
 fn tosses_of(shapes: [Shape], count: Size) -> Tally {
@@ -171,4 +129,51 @@ test "the copies foretell Toss, to four points for a number and three for an arr
     (arrow, record) = (copies.duel_of(die), tosses.duel_of(die))
     expect_close((arrow.wins, arrow.counted()), (record.wins, record.counted()), 3.0)
   }
+}
+
+test "with the same luck, the copies land exactly as tosses do" {
+  var rng = random.new(each(0..3))
+  shapes = List.filled_by(3, _ => drawn(Kind.all[rng.below(5)], edit rng))
+  var play = play_with(shapes, 7)
+  for round in throw_rounds(shapes.map(shape => shape.points), 50, 7) {
+    expect round == throw_at(edit play, toss_speed)
+  }
+}
+
+// The percentage of its bouts that a die wins against the next.
+fn arrow_of(tally: Tally, die: Die) -> F64 {
+  share_of(tally.duel_of(die).wins, tally.duel_of(die).counted())
+}
+
+test "the arrows of patted dice are the ones that 4,000 tosses were seen to give" {
+  set_time_limit(120s)
+  (coral, honey, arrows) = each(
+    ([3, 0, 0], [0, 0, 0], [52.0, 55.6, 64.0]),
+    ([0, 0, 0], [0, 0, 4], [50.0, 64.0, 55.6]),
+    ([10, 0, 0], [0, 0, 0], [39.0, 56.0, 87.0]),
+  )
+
+  copies = copies_of([pats(coral), pats(honey), Shape.cube()], 80)
+  for die in Die.all { expect arrow_of(copies, die).is_near(arrows[Int(die)], 3.0) }
+}
+
+// README.md gives these figures, which are from 12,000 tosses or more.
+test "the same pats load Sky more than Coral, as they do under Toss" {
+  set_time_limit(120s)
+  (count, coral, sky) = each((3, 47.5, 52.0), (5, 58.0, 64.0), (10, 81.0, 87.0))
+  shape = pats([0, 0, count])
+  copies = copies_of([shape, Shape.cube(), shape], 80)
+  for (die, share) in [(Die.coral, coral), (Die.sky, sky)] {
+    landings = copies.landings_of(die)
+    expect share_of(landings.shown[2], landings.counted()).is_near(share, 3.0)
+  }
+}
+
+// That duel was thrown beside the third die's old shape. These dice felt it most of any tried.
+test "the duel that stands when a die is reshaped still foretells Toss" {
+  set_time_limit(300s)
+  (coral, honey) = (pats([0, 7, 0]), pats([8, 0, 0]))
+  before = copies_of([coral, honey, Shape.cube()], 240)
+  after = tosses_of([coral, honey, pinched(Shape.cube(), :top, up, 50.0)], 12000)
+  expect arrow_of(before, :coral).is_near(arrow_of(after, :coral), 3.0)
 }

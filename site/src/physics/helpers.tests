@@ -1,10 +1,12 @@
 // Plays with the tray as the page does, for the tests that need no browser.
 import random { Rng }
 import vectors { vec3 }
-import ../putty/molding { knocked }
+import ../putty/molding { knocked, patted }
 import ../putty/shape { Shape }
 import ../rules/tally { Round }
+import ./body { Body, Turn, floor, longest_throw, tick }
 import ./hand { hand_height }
+import ./solid { Solid }
 import ./tray { Event, Tray }
 
 pub data Play { shapes: List<Frozen<Shape>>, tray: Tray, rng: Rng }
@@ -48,4 +50,30 @@ fn play_out(edit play: Play) -> Round {
       }
     }
   }
+}
+
+// Rolls one die on an open floor until it's still, or its time is up.
+pub fn roll_out(edit body: Body, solid: Solid) {
+  var seconds = 0.0
+  while seconds < longest_throw and not body.is_still() {
+    if body.touching(solid, floor) is some(contact) { body.rebound(solid, contact) }
+    body.fall(solid)
+    seconds += tick
+  }
+}
+
+// Every way of holding a die is equally likely.
+pub fn random_turn(edit rng: Rng) -> Turn {
+  Turn { parts: [rng.normal(), rng.normal(), rng.normal(), rng.normal()] }.normalize()
+    else Turn.identity()
+}
+
+// A cube that's been patted this many times on each of its numbers, from its lowest up.
+pub fn pats(counts: [Int; 3]) -> Shape {
+  var shape = Shape.cube()
+  for axis in 0..3 {
+    for _ in 0..counts[axis] { shape = patted(shape, axis) }
+  }
+
+  shape
 }

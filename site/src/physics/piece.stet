@@ -1,4 +1,4 @@
-// A die in the tray, where unlike a copy it can hit other dice, and wobbles when it does.
+// A die in the tray, where it can hit other dice, and wobbles when it does.
 import ../putty/mesh { Vector, mesh, normals_of }
 import ../putty/shape { Shape }
 import ./body { Body, Contact, Patch }

@@ -1,7 +1,8 @@
 import random { Rng }
 import ../putty/molding { pinched, thumbed }
 import ../rules/dice { Face }
-import ./body { random_turn, random_vector }
+import ./body { random_vector }
+import ./helpers { random_turn }
 
 // A slow, plain search for where two dice touch, which tries every foot against every plane.
 fn plain_contact(ours: Piece, theirs: Piece) -> Contact? {

@@ -6,7 +6,7 @@ import ../putty/shape { Shape }
 import ../rules/dice { Die }
 import ../rules/tally { Round }
 import ./body { Body, Turn, at_most, floor, longest_throw, random_vector, tick }
-import ./hand { Hand, carried_height }
+import ./hand { Hand, carried_height, hand_height }
 import ./piece { Piece }
 import ./solid { Plane }
 
@@ -26,6 +26,10 @@ const sides = [
 pub const toss_speed = 13.0
 pub const hurl_speed = 48.0
 const fastest_fling = 52.0
+
+// Toss and Hurl gather the dice at the left of the tray, and take this long to do it.
+pub const gathering_place = vec3(-3.6, -1.0, hand_height)
+pub const gathering_time = 350ms
 
 // The hand carries the dice no further than this from the middle, so that they clear the walls.
 const room = vec3(half_width - 3.0, half_depth - 3.0, 100.0)
@@ -104,6 +108,11 @@ pub fn Tray.fling(edit self, velocity: Vector, edit rng: Rng) {
   }
 
   @start(:thrown)
+}
+
+// Flings the dice toward the far side, as Toss and Hurl do once they've gathered them.
+pub fn Tray.fling_across(edit self, speed: F64, edit rng: Rng) {
+  @fling(vec3(speed, speed * (0.4 * rng.float() - 0.05), 0.0), edit rng)
 }
 
 // A die that's let go before it has been lifted hops higher, so that it has as long to tumble.

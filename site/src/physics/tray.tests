@@ -1,7 +1,6 @@
 import ../putty/molding { knocked, pinched, thumbed }
 import ../rules/dice { Face }
-import ./body { random_turn }
-import ./helpers { play_with, press_for }
+import ./helpers { play_with, press_for, random_turn, roll_out }
 
 const up = vec3(0.0, 0.0, 1.0)
 
@@ -136,8 +135,7 @@ test "a throw waits six seconds for a die that's still moving, and then counts t
   expect rounds_in(tray.run(0.03)) == [Round { landings: [:on(:bottom), :cocked, :on(:bottom)] }]
 }
 
-// A die in the tray jiggles and a copy doesn't, so this also shows that a jiggle changes nothing.
-test "a die that meets no wall and no other die lands just as a copy would" {
+test "a die that meets no wall and no other die lands just as it would without its jiggle" {
   var rng = random.new(each(0..10))
   var tray = tray_of(pinched(Shape.cube(), :top, vec3(0.8, 0.0, 1.0), 0.4))
   tray.pieces[0].body.position = vec3(-5.4, -3.8, 1.0)
@@ -152,7 +150,7 @@ test "a die that meets no wall and no other die lands just as a copy would" {
   expect events.any(event => event is :knock(knock) and knock.die == :honey)
 
   solid = tray.pieces[1].solid
-  body.roll_out(solid)
+  roll_out(edit body, solid)
   expect (tray.pieces[1].body.position - body.position).length() < 1e-9
   expect rounds_in(events).map(round => round.of(:honey)) == [body.landing(solid)]
 }

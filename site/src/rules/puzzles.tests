@@ -1,27 +1,17 @@
 import vectors { vec3 }
 import ../physics/copies { throw_rounds }
-import ../physics/solid { Solid }
-import ../putty/molding { patted, thumbed }
+import ../physics/helpers { pats }
+import ../putty/molding { thumbed }
 import ../putty/shape { Shape }
 import ./dice { Face }
 import ./landing { Landing }
 import ./standing { bouts_wanted }
 import ./tally { Round }
 
-// A cube that's been patted this many times on each of its numbers, from its lowest up.
-fn pats(counts: [Int; 3]) -> Shape {
-  var shape = Shape.cube()
-  for axis in 0..3 {
-    for _ in 0..counts[axis] { shape = patted(shape, axis) }
-  }
-
-  shape
-}
-
 // The puzzles that three shapes solve. To save time, this counts each of 1,000 rounds four times.
 fn solved_by(shapes: [Shape; 3], rounds: Int = bouts_wanted) -> List<Puzzle> {
   var game = Game([Frozen.of(shapes[0]), Frozen.of(shapes[1]), Frozen.of(shapes[2])])
-  thrown = throw_rounds(shapes.map(shape => Solid.of(shape)), 1000, 1)
+  thrown = throw_rounds(shapes.map(shape => shape.points), 1000, 1)
   for at in 0..rounds { game.record(:copies, game.editions, thrown[at % 1000]) }
   Puzzle.all.filter(puzzle => puzzle.is_solved_by(game))
 }
@@ -33,7 +23,7 @@ test "cubes solve nothing" {
 
 test "a slab is loaded, but only once all of its copies have been thrown" {
   set_time_limit(120s)
-  shapes = [Shape.cube(), pats([0, 0, 14]), Shape.cube()]
+  shapes = [Shape.cube(), pats([0, 0, 18]), Shape.cube()]
 
   // This Honey beats both, but it's no longer a cube.
   expect solved_by([pats([0, 3, 0]), shapes[1], shapes[2]]) == [:loaded]
@@ -42,7 +32,12 @@ test "a slab is loaded, but only once all of its copies have been thrown" {
 
 test "Kingmaker can be solved" {
   set_time_limit(120s)
-  expect solved_by([pats([5, 0, 0]), Shape.cube(), Shape.cube()]) == [:kingmaker]
+  expect solved_by([pats([10, 0, 0]), Shape.cube(), Shape.cube()]) == [:kingmaker]
+}
+
+test "up to ten pats on Sky's 7s solve nothing" {
+  set_time_limit(120s)
+  expect solved_by([Shape.cube(), Shape.cube(), pats([0, 0, each(3, 5, 10)])]) == []
 }
 
 test "On the fence can be solved" {
@@ -61,7 +56,7 @@ test "About turn can be solved" {
 
 test "Tight circle can be solved" {
   set_time_limit(120s)
-  expect solved_by([pats([0, 1, 1]), pats([1, 1, 0]), pats([0, 20, 0])]) == [:loaded, :tight_circle]
+  expect solved_by([pats([0, 2, 2]), pats([2, 2, 0]), pats([0, 20, 0])]) == [:loaded, :tight_circle]
 }
 
 // The puzzles that cubes solve if their copies land like this. Each row is a count of rounds, and
