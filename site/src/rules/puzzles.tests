@@ -83,6 +83,10 @@ test "Loaded takes a number that the page shows at 90%, leaving out cocked throw
   expect solved_with([(3579, [9, 1, 3]), (421, [2, 6, 5])]) == []
 }
 
+test "a die that's cocked 51% of the time, and shows 6 otherwise, isn't loaded" {
+  expect solved_with([(2040, [9, 0, 3]), (980, [2, 6, 5]), (980, [4, 6, 7])]) == [:on_the_fence]
+}
+
 test "On the fence takes a die that the page shows as 50% cocked" {
   expect solved_with([(1980, [9, 0, 3]), (1010, [2, 1, 5]), (1010, [4, 6, 7])]) == [:on_the_fence]
   expect solved_with([(1979, [9, 0, 3]), (1011, [2, 1, 5]), (1010, [4, 6, 7])]) == []
