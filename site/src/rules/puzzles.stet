@@ -32,9 +32,10 @@ spec fn Puzzle.is_met_by(self, game: Game) -> Bool {
   copies = game.copies
   match self {
     :loaded => any die: Die {
-      any axis: Axis {
-        reaches(copies.landings_of(die).shown[axis], copies.landings_of(die).counted(), 90)
-      }
+      not reaches(copies.landings_of(die).cocked, copies.landings_of(die).thrown(), 11)
+        and any axis: Axis {
+          reaches(copies.landings_of(die).shown[axis], copies.landings_of(die).counted(), 90)
+        }
     }
     :kingmaker => game.shape_of(:honey).value.is_cube()
       and is_beating(copies, :honey, :coral)
@@ -54,6 +55,15 @@ pub fn Puzzle.is_solved_by(self, game: Game) -> Bool {
   // A lucky start solves nothing.
   spec has_all_bouts = every die: Die { game.copies.duel_of(die).thrown() >= 4000 }
   claim result == (has_all_bouts and @is_met_by(game))
+
+  // A die that's called loaded shows its number in four throws of five, counting every throw.
+  claim if result and self == :loaded {
+    any die: Die {
+      any count in game.copies.landings_of(die).shown {
+        count > 0 and 5 * count >= 4 * game.copies.landings_of(die).thrown()
+      }
+    }
+  }
 
   copies = game.copies
   is_complete(copies) and match self {
