@@ -45,8 +45,8 @@ It's written in Stet, whose pages are experimental, and has been tried only in C
 - Proved: a lead is called by that rule. A circle or a champion is found exactly when the leads say so, and so is a die that loses to both, unless there's a champion to name.
 - Tested: the arrows and the headline show what was found, a cube's copies are fair, and batches of them vary as independent ones would.
 
-**A puzzle is solved when the copies do what its card asks,** once each duel has had 4,000 bouts, void ones included. Percentages are compared as the page shows them, so 89.5% is 90%. Cocked throws are left out of Loaded's and Tight circle's.
-- Proved: each puzzle's goal is met exactly then, and a percentage is rounded to the nearest.
+**A puzzle is solved when the copies do what its card asks,** once each duel has had 4,000 bouts, void ones included. Percentages are compared as the page shows them, so 89.5% is 90%. Cocked throws are left out of Loaded's 90% and Tight circle's 58%, and Loaded also needs that same die to be cocked 10% of the time or less. A puzzle that's been solved stays solved.
+- Proved: each puzzle's goal is met exactly then, and a percentage is rounded to the nearest. A die that solves Loaded shows its number in at least 80% of its copies, cocked ones included.
 - Tested: each puzzle can be solved, and the page remembers those that were.
 
 **The dice keep their dents.**

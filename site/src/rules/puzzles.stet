@@ -5,7 +5,7 @@ import ./standing { is_beating, is_complete, standing_of }
 import ./tally { Tally, percent }
 
 pub table Puzzle | title: Str     | goal: Str {
-  loaded         | "Loaded"       | "Get a die to show one number 90% of the time."
+  loaded         | "Loaded"       | "Get a die to show one number 90% of the time, and be cocked 10% of the time or less."
   kingmaker      | "Kingmaker"    | "Leave Honey a cube, and make it beat both of the others."
   on_the_fence   | "On the fence" | "Get a die to land cocked, on no clear face, half the time."
   about_turn     | "About turn"   | "Turn all three arrows around, so that the circle runs backward."
@@ -77,7 +77,8 @@ pub fn Puzzle.is_solved_by(self, game: Game) -> Bool {
 
 fn is_loaded(copies: Tally, die: Die) -> Bool {
   landings = copies.landings_of(die)
-  landings.shown.any(count => shows_at_least(count, landings.counted(), 90))
+  is_seldom_cocked = not shows_at_least(landings.cocked, landings.thrown(), 11)
+  is_seldom_cocked and landings.shown.any(count => shows_at_least(count, landings.counted(), 90))
 }
 
 fn is_often_cocked(copies: Tally, die: Die) -> Bool {

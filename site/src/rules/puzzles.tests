@@ -79,8 +79,21 @@ fn showing(die: Die, number: Int) -> Landing {
 
 test "Loaded takes a number that the page shows at 90%, leaving out cocked throws" {
   expect Puzzle.loaded.goal.contains(" 90% ")
-  expect solved_with([(3580, [9, 1, 3]), (420, [2, 6, 5]), (900, [0, 0, 0])]) == [:loaded]
+  expect solved_with([(3580, [9, 1, 3]), (420, [2, 6, 5]), (400, [0, 0, 0])]) == [:loaded]
   expect solved_with([(3579, [9, 1, 3]), (421, [2, 6, 5])]) == []
+}
+
+// Coral is cocked this many times in 4,000 and shows 9 otherwise, while the others are fair.
+fn solved_with_coral_cocked(count: Int) -> List<Puzzle> {
+  solved_with([(count, [0, 1, 3]), (1334 - count, [9, 1, 3]), (1333, [9, 6, 5]), (1333, [9, 8, 7])])
+}
+
+test "Loaded takes that same die to be shown as 10% cocked or less" {
+  expect Puzzle.loaded.goal.contains("cocked 10% of the time or less")
+  expect percent(419, 4000) == 10 and solved_with_coral_cocked(419) == [:loaded]
+
+  // It's no help that Honey and Sky are never cocked.
+  expect percent(420, 4000) == 11 and solved_with_coral_cocked(420) == []
 }
 
 test "a die that's cocked 51% of the time, and shows 6 otherwise, isn't loaded" {
