@@ -27,6 +27,7 @@ It's written in Stet, whose pages are experimental, and has been tried only in C
 
 **A throw counts only when the die has settled clearly on one face.** It has to be still and touching the felt, with one face within 20° of flat and every other at least 45° from it. It also has to show the number that it rests on, which means that more of that number's two faces is seen from straight above than of any other's. Otherwise it's cocked, as is a die that's still moving after six seconds.
 - Proved: a die is given a number exactly when those measurements say so. A bout is won by the higher number, and only if both dice have one.
+- Proved: a cocked die, and no other, has a reason. It's the first of these that the measurements bear out: it was still moving when time ran out, it isn't touching the felt, no face is clearly down, or the number that it rests on isn't the one that shows most from above.
 - Proved: a die is still once it has gone a quarter of a second at under 0.08 half widths and 0.08 radians a second. A faster moment starts that wait again.
 - Proved: the tray reads a throw once, as soon as all three dice are still or six seconds are up. Scooping, dropping or remolding the dice ends a throw unread, and a dent doesn't.
 - Tested: the physics, the measurements that it takes, and the timing of the six seconds. The shortcuts that it takes find exactly the contacts that trying every point would.

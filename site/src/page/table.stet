@@ -106,13 +106,13 @@ view Tag(die: Die, landing: Landing, position: Vector) {
 
   <span
     class="tag {die.name}"
-    class.cocked={landing == :cocked}
+    class.cocked={landing is :cocked(_)}
     style.left="{100.0 * @spot.x / scene_width}%"
     style.top="{100.0 * @spot.y / scene_height - 13.0}%"
   >
     match landing {
       :on(face) => "{die.number_on(face)}"
-      :cocked => "cocked"
+      :cocked(_) => "cocked"
     }
   </span>
 }

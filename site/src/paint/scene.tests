@@ -128,7 +128,7 @@ test "a die is cocked if a lump of another number hangs over its top and hides i
   seen = seen_from_above(drawn)
   expect body.is_still() and facing_of(drawn, :bottom).z < -0.95
   expect F64(seen[Face.right.axis]) > 1.2 * F64(seen[Face.bottom.axis])
-  expect body.landing(solid) == :cocked
+  expect body.landing(solid) == :cocked(:showing_another)
 }
 
 test "the areas that a landing is judged by are those that are seen from above" {

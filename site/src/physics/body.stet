@@ -170,7 +170,10 @@ pub fn Body.is_still(self) -> Bool {
 }
 
 pub fn Body.landing(self, solid: Solid) -> Landing {
-  claim if result != :cocked { @stillness >= 0.25 and @touching(solid, floor) is not none }
+  claim if result is :on(_) { @stillness >= 0.25 and @touching(solid, floor) is not none }
+  claim (result == :cocked(:moving)) == not (@stillness >= 0.25)
+  claim (result == :cocked(:off_the_felt))
+    == (@stillness >= 0.25 and @touching(solid, floor) is none)
 
   down = @turn.inverse().rotate(-floor.normal)
   var tilts = [0.0; 6]

@@ -7,15 +7,15 @@ fn cube_at(height: F64, degrees: F64, stillness: F64) -> Landing {
 
 test "a body is read only when it's still, on the floor and nearly flat" {
   expect cube_at(0.99, 0.0, 1.0) == :on(:bottom) and cube_at(0.99, 109.0, 1.0) == :on(:front)
-  expect cube_at(0.99, 0.0, 0.1) == :cocked
-  expect cube_at(1.1, 0.0, 1.0) == :cocked
-  expect cube_at(0.99, 22.0, 1.0) == :cocked
+  expect cube_at(0.99, 0.0, 0.1) == :cocked(:moving)
+  expect cube_at(1.1, 0.0, 1.0) == :cocked(:off_the_felt)
+  expect cube_at(0.99, 22.0, 1.0) == :cocked(:no_face_down)
 }
 
 test "a cube that leans 19.9 degrees counts, and one that leans 20.1 doesn't" {
   way = each(1.0, -1.0)
   expect cube_at(0.99, way * 19.9, 1.0) == :on(:bottom)
-  expect cube_at(0.99, way * each(20.1, 20.4), 1.0) == :cocked
+  expect cube_at(0.99, way * each(20.1, 20.4), 1.0) == :cocked(:no_face_down)
 }
 
 // How many ticks a cube takes to be still, if it's kept to this speed and spin. It's none if a

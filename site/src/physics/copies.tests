@@ -14,7 +14,7 @@ fn outcomes(shape: Shape, throws: Size) -> [Int; 7] {
   for round in throw_rounds([shape.points, Shape.cube().points, Shape.cube().points], throws, 1) {
     match round.of(:coral) else panic("every die is thrown") {
       :on(face) => counts[Int(face)] += 1
-      :cocked => counts[6] += 1
+      :cocked(_) => counts[6] += 1
     }
   }
 

@@ -85,7 +85,29 @@ test "a die that ends up on top of another is cocked" {
   var tray = tray_of(pinched(Shape.cube(), :top, up, 0.6))
   tray.pieces[0].body.position = tray.pieces[1].body.position + up * 1.5
   tray.start(:thrown)
-  expect rounds_in(tray.run(5.0)) == [Round { landings: [:cocked, :on(:bottom), :on(:bottom)] }]
+  expect rounds_in(tray.run(5.0))
+    == [Round { landings: [:cocked(:off_the_felt), :on(:bottom), :on(:bottom)] }]
+}
+
+test "a sharp wedge on its thick end shows another number, and a die on top of one is off the felt" {
+  (cube, wedge) = (Shape.cube(), pinched(Shape.cube(), :top, vec3(0.8, 0.0, 1.0), 0.7))
+  var tray = Tray([Frozen.of(cube), Frozen.of(wedge), Frozen.of(cube)])
+  tray.pieces[1].body.turn = Turn.from_rotation_vector(vec3(0.0, (-90.0).to_radians(), 0.0))
+  tray.pieces[2].body.position = tray.pieces[0].body.position + up * 2.1
+  tray.start(:thrown)
+  expect rounds_in(tray.run(5.0))
+    == [Round { landings: [:on(:bottom), :cocked(:showing_another), :cocked(:off_the_felt)] }]
+}
+
+// A lone cube would slide down the wall, so this one is taken to be at rest where it's put.
+test "a cube that rests on the felt and leans on a wall at 30 degrees has no face down" {
+  var tray = tray_of(Shape.cube())
+  edit sky = tray.pieces[2]
+  turn = Turn.from_rotation_vector(vec3(0.0, (-30.0).to_radians(), 0.0))
+  reach = sky.solid.reach(turn.inverse().rotate(up)) - 0.02
+  sky.body = Body { position: vec3(half_width - reach, 0.0, reach), turn, stillness: 1.0 }
+  expect sides.count(plane => sky.body.touching(sky.solid, plane) is not none) == 2
+  expect tray.round().of(:sky) == some(:cocked(:no_face_down))
 }
 
 test "a throw doesn't count if it's scooped up, dropped or remolded before it settles" {
@@ -132,7 +154,8 @@ test "a throw waits six seconds for a die that's still moving, and then counts t
   tray.pieces[1].body.position.z = 5000.0
   tray.start(:thrown)
   expect tray.run(5.99).is_empty()
-  expect rounds_in(tray.run(0.03)) == [Round { landings: [:on(:bottom), :cocked, :on(:bottom)] }]
+  expect rounds_in(tray.run(0.03))
+    == [Round { landings: [:on(:bottom), :cocked(:moving), :on(:bottom)] }]
 }
 
 test "a die that meets no wall and no other die lands just as it would without its jiggle" {

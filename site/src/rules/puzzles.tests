@@ -73,7 +73,8 @@ fn solved_with(rows: [(Int, [Int; 3])]) -> List<Puzzle> {
 }
 
 fn showing(die: Die, number: Int) -> Landing {
-  face = Face.all.first_where(face => die.number_on(face) == number) else return :cocked
+  face =
+    Face.all.first_where(face => die.number_on(face) == number) else return :cocked(:no_face_down)
   :on(face)
 }
 

@@ -110,7 +110,7 @@ fn Tally.record_die(edit self, round: Round, die: Die) {
   edit landings = @landings[Int(die)]
   match ours {
     :on(face) => landings.shown[face.axis] += 1
-    :cocked => landings.cocked += 1
+    :cocked(_) => landings.cocked += 1
   }
 
   theirs = round.of(die.next()) else return
@@ -124,7 +124,7 @@ fn Tally.record_die(edit self, round: Round, die: Die) {
 
 // Which of `die` and the next one won a bout, if it counts.
 pub fn winner(die: Die, ours: Landing, theirs: Landing) -> Die? {
-  claim (result is none) == (ours == :cocked or theirs == :cocked)
+  claim (result is none) == (ours is :cocked(_) or theirs is :cocked(_))
   claim if ours is :on(a) and theirs is :on(b) {
     result == some(if die.number_on(a) < die.next().number_on(b) { die.next() } else { die })
   }

@@ -10,7 +10,7 @@ test "a round is a bout for each pair of dice" {
 
 test "a cocked die voids its own two bouts, and the third still counts" {
   var tally = Tally()
-  tally.record(Round { landings: [:on(:top), :cocked, :on(:left)] })
+  tally.record(Round { landings: [:on(:top), :cocked(:no_face_down), :on(:left)] })
   expect tally.duels == [Duel { voids: 1 }, Duel { voids: 1 }, Duel { losses: 1 }]
   expect tally.landings_of(:honey) == Landings { cocked: 1 }
 }
