@@ -30,6 +30,7 @@ It's written in Stet, whose pages are experimental, and has been tried only in C
 - Proved: a cocked die, and no other, has a reason. It's the first of these that the measurements bear out: it was still moving when time ran out, it isn't touching the felt, no face is clearly down, or the number that it rests on isn't the one that shows most from above.
 - Proved: a die is still once it has gone a quarter of a second at under 0.08 half widths and 0.08 radians a second. A faster moment starts that wait again.
 - Proved: the tray reads a throw once, as soon as all three dice are still or six seconds are up. Scooping, dropping or remolding the dice ends a throw unread, and a dent doesn't.
+- Tested: each reason is given under the tray with its die's name, for as long as the tags show, and below any news of dents. They're in a status, for a screen reader to announce, though none has been tried.
 - Tested: the physics, the measurements that it takes, and the timing of the six seconds. The shortcuts that it takes find exactly the contacts that trying every point would.
 - Tested: a throw hardly depends on the one before, even if it's a mere tap. The chance of repeating a number is within seven points of what it would be anyway. A pointer that doesn't move dents no cube.
 - Tested: a die in the tray is drawn with its own shape, as it landed, and the numeral on top of a cube is the one on its tag. Seen from straight above, battered and molded dice that count show more of their number than of any other. What a lump hides is left out. That's measured on a grid, to within about 1% of a cube's top, so a closer tie can go either way. The page's camera looks from 60° above the felt, where a near side shows too.

@@ -166,6 +166,7 @@ main > header p { color: var(--muted-foreground) }
 .results li { display: grid; margin: 0 }
 .results b { color: var(--putty-text) }
 .results small, .results p { min-height: 1.5em; margin: 0; color: var(--muted-foreground) }
+.results .reason { color: var(--foreground) }
 
 .puzzles { grid-column: 1 / -1 }
 .puzzles h2 { margin: 0 0 0.5rem; font-size: 1.15rem; font-weight: 800 }

@@ -18,6 +18,13 @@ fn news_of_dents(dice: [Die]) -> Text {
   }
 }
 
+fn reasons_in(round: Round) -> List<Text> {
+  Die.all.filter_map(die => {
+    some(:cocked(reason)) = round.of(die) else return none
+    "{die.label} is cocked: {reason.words}."
+  })
+}
+
 pub view Results() {
   <div class="results" role="status">
     <h2>"Your own throws"</h2>
@@ -43,5 +50,8 @@ pub view Results() {
         {news_of_dents(throwing.dented)}
       }
     </p>
+    if throwing.result is some(round) {
+      for reason in reasons_in(round) { <p class="reason">{reason}</p> }
+    }
   </div>
 }

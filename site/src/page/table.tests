@@ -38,9 +38,21 @@ fn fling(tab: BrowserTab, frames: Int) {
   tab.pointer_up()
 }
 
+// The reasons are looked for in the status, which is what a screen reader announces.
+fn reasons(tab: BrowserTab) -> List<Text> { tab.texts(css(".results[role=status] .reason")) }
+
+fn expect_reasons_to_match_tags(tab: BrowserTab) {
+  cocked = Die.all.filter(die => tab.count(css(".tag.cocked.{die.name}")) == 1)
+  expect reasons(tab).map(reason => Text(reason.cut(' ').0)) == cocked.map(die => Text(die.label))
+}
+
 // The numbers that the dice show once they've settled. A cocked die's is none.
 fn settle(tab: BrowserTab) -> List<Int?> {
-  expect becomes_true(10s, () => tab.count(css(".tag")) == 3)
+  expect becomes_true(10s, () => {
+    expect_reasons_to_match_tags(tab)
+    tab.count(css(".tag")) == 3
+  })
+
   tab.texts(css(".tag")).map(text => text.to_int())
 }
 
@@ -243,13 +255,17 @@ fn check_bouts(tab: BrowserTab, shown: [Int?]) -> List<Text> {
   })
 }
 
-test "a cocked die is tagged so, and neither of its bouts counts" {
-  set_time_limit(120s)
+// This die is cocked more often than not, in one of the hollows at its corners.
+fn hollowed() -> Shape {
   corner = vec3(0.87, 0.87, 0.87)
-  hollowed = thumbed(thumbed(Shape.cube(), corner, corner * -0.6), -corner, corner * 0.6)
+  thumbed(thumbed(Shape.cube(), corner, corner * -0.6), -corner, corner * 0.6)
+}
+
+test "a cocked die is tagged so, with a reason, and neither of its bouts counts" {
+  set_time_limit(120s)
   tab = open_tray()
   for _ in 0..8 {
-    reload_with(tab, [mesh.cube, hollowed.points, mesh.cube])
+    reload_with(tab, [mesh.cube, hollowed().points, mesh.cube])
     tab.click("Toss")
     shown = settle(tab)
     expect records(tab) == check_bouts(tab, shown)
@@ -257,6 +273,28 @@ test "a cocked die is tagged so, and neither of its bouts counts" {
   }
 
   expect tab.texts(css(".tag.honey.cocked")) == ["cocked"]
+  expect reasons(tab) == ["Honey is cocked: no face is clearly down."]
+}
+
+test "the reasons show beside the news of dents, and go when the tags do" {
+  set_time_limit(120s)
+  tab = open_tray()
+  for _ in 0..8 {
+    reload_with(tab, [hollowed().points; 3])
+    tab.click("Hurl")
+    if settle(tab).has(none) { break }
+  }
+
+  expect not reasons(tab).is_empty() and tab.has_text(css(".news"), "dented")
+  if each(true, false) {
+    point_in_tray(tab, 0.5)
+    tab.pointer_down()
+  } else {
+    tab.click("Pat Sky's 3s flatter")
+    wait(200ms)
+  }
+
+  expect tab.count(css(".tag")) == 0 and reasons(tab) == []
 }
 
 test "a throw that dents the dice clears the throws before it, and is counted itself" {
