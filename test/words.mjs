@@ -134,6 +134,13 @@ await dragTop("sky", 200);
 await waitForTheCopies();
 for (const width of [1280, 390]) await check("A bar and two slabs", width);
 
+// No shape, however it's turned, can cover more than the whole of its canvas.
+await inPage(() => {
+  for (const canvas of document.querySelectorAll(".bench canvas")) canvas.style.background = "magenta";
+});
+
+for (const width of [320, 390, 500, 600, 900, 1280, 1600]) await check("Dice that fill their canvases", width);
+
 for (const fault of faults) console.error(fault);
 chromium.kill();
 process.exitCode = faults.length > 0 ? 1 : 0;
