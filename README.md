@@ -9,7 +9,7 @@ Coral (2, 4, 9) tends to beat Honey (1, 6, 8), which tends to beat Sky (3, 5, 7)
 It's written in Stet, whose pages are experimental, and has been tried only in Chromium.
 
     stet run --watch    # serves it at http://127.0.0.1:8080
-    stet test           # needs Node 22.15 or later, and Chromium
+    stet test --scripts # needs Node 22.15 or later, and Chromium
     stet prove
     stet release        # writes the site to site/dist
 
@@ -54,6 +54,9 @@ It's written in Stet, whose pages are experimental, and has been tried only in C
 **The dice keep their dents.**
 - Tested: after every event of every page test, a reload would bring back the dice that are on the page. Two tabs that take turns lose none of each other's work.
 
+**No die spoils a word around the circle.** The words lie over the dice on patches of paper, so a large die goes behind them.
+- Tested: every word looks the same with the dice as without them, even if each die fills its whole canvas, at widths from 320 to 1,600.
+
 Nothing about the drawing or the page's handlers is proved, and the sound isn't tested beyond its switch.
 
 ## Choices that the brief left open
@@ -71,7 +74,7 @@ Nothing about the drawing or the page's handlers is proved, and the sound isn't 
 
 ## The code
 
-It's all in site/src.
+It's all in site/src, apart from test/words.mjs, which compares pictures of the built page.
 
 | Folder | What's in it |
 |-|-|

@@ -37,12 +37,12 @@ main > header p { color: var(--muted-foreground) }
 .molding { container-type: inline-size }
 .circle { --unit: calc(100cqw / 660); position: relative; aspect-ratio: 660 / 620 }
 
+/* A seat isn't centered by translate, which would keep its odds under the next seat's die. */
 .seat {
   position: absolute;
-  left: calc(var(--x) * var(--unit));
-  top: calc(var(--y) * var(--unit));
+  left: calc((var(--x) - 145) * var(--unit));
+  top: calc((var(--y) - 145) * var(--unit));
   width: calc(290 * var(--unit));
-  translate: -50% -50%;
   pointer-events: none;
 }
 
@@ -112,7 +112,7 @@ main > header p { color: var(--muted-foreground) }
   font-variant-numeric: tabular-nums;
 }
 
-.odds h3 { grid-column: 1 / -1; margin: 0; color: var(--putty-text); font-size: 1.1em; font-weight: 800; text-align: center; white-space: nowrap }
+.odds h3 { grid-column: 1 / -1; justify-self: center; margin: 0; color: var(--putty-text); font-size: 1.1em; font-weight: 800; text-align: center; white-space: nowrap }
 .odds h3 small { color: var(--muted-foreground); font-size: 0.85em; font-weight: 400 }
 
 /* Each button fills from the left, as a bar would. */
@@ -135,6 +135,25 @@ main > header p { color: var(--muted-foreground) }
 .odds button:hover { box-shadow: inset 0 0 0 2px var(--putty) }
 .odds button:active { scale: 1.04 0.92 }
 .odds b { color: var(--putty-text); font-size: 1.3em; font-weight: 800 }
+
+/* A large die reaches the words around it, so they lie over the dice, on patches of the paper. On a
+   phone the words nearly touch, so the patches are close-cut and the odds are uppermost. */
+.score, .verdict { z-index: 1 }
+.odds { z-index: 2 }
+.score > *, .odds h3 { position: relative }
+
+:is(.score > *, .verdict, .odds, .odds h3)::before {
+  content: "";
+  position: absolute;
+  inset: -0.12em calc(-4 * var(--unit));
+  z-index: -1;
+  border-radius: 3px;
+  background: var(--paper);
+  box-shadow: 0 0 2px var(--paper);
+}
+
+.circle .odds::before { inset: 1.5em 0 0; box-shadow: none }
+.tools p span { background: var(--paper); box-shadow: 0 0 0 2px var(--paper); box-decoration-break: clone }
 
 /* The top of the tray's canvas is clear, so it can tuck under the text above. */
 .tray { position: relative; margin-top: -6% }

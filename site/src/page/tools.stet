@@ -22,7 +22,7 @@ pub view Tools(edit tool: Tool) {
       </button>
     </div>
     <p class="muted">
-      "{@tool.hint} Drag beside a die to turn it, or press a number to pat it flatter."
+      <span>"{@tool.hint} Drag beside a die to turn it, or press a number to pat it flatter."</span>
     </p>
   </div>
 }
