@@ -7,7 +7,7 @@ import ./tally { Tally, percent }
 pub table Puzzle | title: Str     | goal: Str {
   loaded         | "Loaded"       | "Get a die to show one number 90% of the time, and be cocked 10% of the time or less."
   kingmaker      | "Kingmaker"    | "Leave Honey a cube, and make it beat both of the others."
-  on_the_fence   | "On the fence" | "Get a die to land cocked, on no clear face, half the time."
+  on_the_fence   | "On the fence" | "Get a die to land cocked, for any reason, half the time."
   about_turn     | "About turn"   | "Turn all three arrows around, so that the circle runs backward."
   tight_circle   | "Tight circle" | "Keep the circle as it began, with every arrow at 58% or more."
 }

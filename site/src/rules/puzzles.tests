@@ -4,7 +4,7 @@ import ../physics/helpers { pats }
 import ../putty/molding { thumbed }
 import ../putty/shape { Shape }
 import ./dice { Face }
-import ./landing { Landing }
+import ./landing { Landing, Reason }
 import ./standing { bouts_wanted }
 import ./tally { Round }
 
@@ -104,6 +104,15 @@ test "a die that's cocked 51% of the time, and shows 6 otherwise, isn't loaded" 
 test "On the fence takes a die that the page shows as 50% cocked" {
   expect solved_with([(1980, [9, 0, 3]), (1010, [2, 1, 5]), (1010, [4, 6, 7])]) == [:on_the_fence]
   expect solved_with([(1979, [9, 0, 3]), (1011, [2, 1, 5]), (1010, [4, 6, 7])]) == []
+}
+
+test "On the fence counts every reason for being cocked, as its card says" {
+  expect Puzzle.on_the_fence.goal.contains(" for any reason")
+  reason = Reason.all[each(0..4)]
+  var game = Game([Frozen.of(Shape.cube()); 3])
+  round = Round { landings: [:on(:top), :cocked(reason), :on(:top)] }
+  for _ in 0..bouts_wanted { game.record(:copies, game.editions, round) }
+  expect Puzzle.on_the_fence.is_solved_by(game)
 }
 
 test "Tight circle takes three arrows that the page shows at 58%" {
