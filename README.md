@@ -31,7 +31,7 @@ It's written in Stet, whose pages are experimental, and has been tried only in C
 - Proved: a die is still once it has gone a quarter of a second at under 0.08 half widths and 0.08 radians a second. A faster moment starts that wait again.
 - Proved: the tray reads a throw once, as soon as all three dice are still or six seconds are up. Scooping, dropping or remolding the dice ends a throw unread, and a dent doesn't.
 - Tested: each reason is given under the tray with its die's name, for as long as the tags show, and below any news of dents. They're in a status, for a screen reader to announce, though none has been tried.
-- Tested: the physics, the measurements that it takes, and the timing of the six seconds. The shortcuts that it takes find exactly the contacts that trying every point would.
+- Tested: the physics, the measurements that it takes, and the timing of the six seconds. Its shortcuts find exactly the contacts that trying every point would.
 - Tested: a throw hardly depends on the one before, even if it's a mere tap. The chance of repeating a number is within seven points of what it would be anyway. A pointer that doesn't move dents no cube.
 - Tested: a die in the tray is drawn with its own shape, as it landed, and the numeral on top of a cube is the one on its tag. Seen from straight above, battered and molded dice that count show more of their number than of any other. What a lump hides is left out. That's measured on a grid, to within about 1% of a cube's top, so a closer tie can go either way. The page's camera looks from 60° above the felt, where a near side shows too.
 
@@ -49,7 +49,7 @@ It's written in Stet, whose pages are experimental, and has been tried only in C
 
 **A puzzle is solved when the copies do what its card asks,** once each duel has had 4,000 bouts, void ones included. Percentages are compared as the page shows them, so 89.5% is 90%. Cocked throws are left out of Loaded's 90% and Tight circle's 58%, and Loaded also needs that same die to be cocked 10% of the time or less. A puzzle that's been solved stays solved.
 - Proved: each puzzle's goal is met exactly then, and a percentage is rounded to the nearest. A die that solves Loaded shows its number in at least 80% of its copies, cocked ones included.
-- Tested: each puzzle can be solved, and the page remembers those that were.
+- Tested: each puzzle can be solved in the way that its hint suggests, and the page remembers those that were.
 
 **The dice keep their dents.**
 - Tested: after every event of every page test, a reload would bring back the dice that are on the page. Two tabs that take turns lose none of each other's work.
