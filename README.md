@@ -13,10 +13,6 @@ It's written in Stet, whose pages are experimental, and has been tried only in C
     stet prove
     stet release        # writes the site to site/dist
 
-## Open questions
-
-- **Should the same pats load each die alike?** Under Toss they don't, since each die has its own place in the hand. The ticket's third case has Sky's 7s coming up 48%, 57% and 81% of the time after three, five and ten pats. Those are Coral's figures, and about the average of the three dice. Toss gives Sky 52%, 64% and 87%, and so do the copies, since they have to foretell it. Shuffling the places would give the case's figures, but it would change Toss, and move the second case's 64% to about 69%.
-
 ## The rules that it keeps
 
 **Every die keeps its six numbers.** A number belongs to a face, and bending only moves a face's points.
@@ -62,6 +58,7 @@ Nothing about the drawing or the page's handlers is proved, and the sound isn't 
 ## Choices that the brief left open
 
 - The copies take no dents, so each throw of them is a trial of the very same shapes.
+- Each die keeps its own place in the hand, so the same pats don't load each die alike. After three, five and ten pats, Sky's 7s come up 52%, 64% and 87% of the time, where Coral's number would come up 48%, 57% and 81%.
 - The arrows count only copies. Your own throws are tallied under the tray.
 - A throw during which you mold a die, or scoop the dice up again, doesn't count.
 - A die moves as a rigid body on springy contacts. Its jiggle is only drawn, and doesn't affect how it lands.
