@@ -5,6 +5,7 @@ Coral (2, 4, 9) tends to beat Honey (1, 6, 8), which tends to beat Sky (3, 5, 7)
 - **Pinch** a face for a slab or an edge for a wedge, or pull outward for a bar. **Thumb** leaves dents and lumps. Press a number under a die to pat it a little flatter. Two fingers and the keyboard work too.
 - **Fling** the dice across the tray, or press Toss. A hard fling, or Hurl, leaves dents, which Undo takes back.
 - **Five puzzles** ask for things such as a circle that runs backward. The browser remembers them, and the dice's shapes.
+- **Keep** sets of dice on a shelf, to compare, take down again or pass to a friend as a file.
 
 It's written in Stet, whose pages are experimental, and has been tried only in Chromium.
 
@@ -12,6 +13,18 @@ It's written in Stet, whose pages are experimental, and has been tried only in C
     stet test --scripts # needs Node 22.15 or later, and Chromium
     stet prove
     stet release        # writes the site to site/dist
+
+## The shelf
+
+It's below the puzzles, and holds 12 sets, newest first. A full one refuses, and drops nothing.
+
+- **Keep** puts the three current shapes on it, unless they're there already. A name is trimmed, has 1 to 40 characters, and differs from every other set's, ignoring case. The page suggests the lowest of "Set 1", "Set 2" and so on that's free. A set can be renamed, or removed once you confirm.
+- **Each set shows** a picture of its dice, and is marked if they're the current ones. Its figures are the headline and the three arrows, from the first time that all 4,000 copies are in for those very shapes once it's kept. Until then it's "not measured yet".
+- **Take down** gives the dice a set's shapes, as one step of Undo, and leaves the set on the shelf. It reshapes just the dice that differ, as molding would.
+- **Save** writes a set as a file, and **Open** puts such a file on the shelf by Keep's rules, unmeasured, leaving the dice alone. If its name is taken or isn't allowed, it gets the suggested one. A file is refused whole if it isn't a set, or has a die that a reload would turn into a cube.
+- **Show my solution,** on a puzzle's card, takes down the dice that first solved it. They aren't among the 12. A puzzle that was solved before there was a shelf gets its dice when it's next solved, and so does one whose solution is damaged.
+
+The shelf and the solutions outlast a reload, and are the same in every tab. Undo and Cubes again don't touch them. A set that's damaged in the browser's storage says so, can only be removed, and costs no other. Every refusal says why and changes nothing, also when the browser has no room.
 
 ## The rules that it keeps
 
@@ -50,7 +63,11 @@ It's written in Stet, whose pages are experimental, and has been tried only in C
 **The dice keep their dents.**
 - Tested: after every event of every page test, a reload would bring back the dice that are on the page. Two tabs that take turns lose none of each other's work.
 
-**No die spoils a word around the circle.** The words lie over the dice on patches of paper, so a large die goes behind them.
+**A kept set or solution comes back exactly as it was kept, and no set leaves the shelf unless you remove it.**
+
+**No set or file can give a die other numbers, an unsound shape, or a tally made with another shape.** A set's figures never change, join the page's tallies or solve a puzzle.
+
+**No die spoils a word around the circle.** The words lie over the dice on patches of paper, so a large die goes behind them. The headline's paper takes no bite out of Honey or Sky.
 - Tested: every word looks the same with the dice as without them, even if each die fills its whole canvas, at widths from 320 to 1,600.
 
 Nothing about the drawing or the page's handlers is proved, and the sound isn't tested beyond its switch.
