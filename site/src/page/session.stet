@@ -7,7 +7,7 @@ import ../physics/copies { throw_rounds }
 import ../putty/mesh { Vector }
 import ../putty/shape { Shape }
 import ../rules/dice { Die }
-import ../rules/game { Editions, Game }
+import ../rules/game { Editions, Game, Shapes }
 import ../rules/standing { is_complete }
 import ../rules/tally { Round }
 
@@ -25,7 +25,7 @@ live saved = storage.slot("shapes", SavedShapes {}, on.outside_change: follow_ot
 live saved_shapes = shapes_in(@saved.value)
 
 pub var game = Game(@saved_shapes)
-var history = undo.History<[Frozen<Shape>; 3]>.new(max_steps: 100)
+var history = undo.History<Shapes>.new(max_steps: 100)
 
 // The dice that a reload would bring back are the ones on the page.
 tested claim @game.shapes == @saved_shapes
@@ -33,10 +33,10 @@ tested claim @game.shapes == @saved_shapes
 pub live can_undo = @history.can_undo()
 pub live has_dents = @game.shapes.any(shape => not shape.value.is_cube())
 
-fn cubes() -> [Frozen<Shape>; 3] { [Frozen.of(Shape.cube()); 3] }
+fn cubes() -> Shapes { [Frozen.of(Shape.cube()); 3] }
 
 // What's saved may have been changed by hand, so a die that isn't sound comes back as a cube.
-fn shapes_in(kept: SavedShapes) -> [Frozen<Shape>; 3] {
+fn shapes_in(kept: SavedShapes) -> Shapes {
   var shapes = cubes()
   for die in Die.all {
     points = kept.dice.get(Int(die)) else continue
@@ -76,7 +76,7 @@ pub fn start_over() {
   restore(cubes())
 }
 
-fn restore(shapes: [Frozen<Shape>; 3]) {
+fn restore(shapes: Shapes) {
   for die in Die.all { _ = reshape(die, shapes[Int(die)].value, begins_step: false) }
 }
 

@@ -4,6 +4,9 @@ import ../putty/shape { Shape }
 import ./dice { Die }
 import ./tally { Round, Tally }
 
+// The three dice's shapes, in the order of `Die.all`.
+pub type Shapes = [Frozen<Shape>; 3]
+
 // How many times each die has been reshaped. A throw takes a while, so it carries the editions of
 // the shapes that were thrown, and may find that they're out of date when it's done.
 pub type Editions = [Size; 3]
@@ -11,13 +14,13 @@ pub type Editions = [Size; 3]
 pub type Thrower = copies | player
 
 pub type Game {
-  pub readonly shapes: [Frozen<Shape>; 3],
+  pub readonly shapes: Shapes,
   pub readonly editions: Editions,
   pub readonly copies: Tally,
   pub readonly player: Tally,
 }
 
-pub fn Game.new(take shapes: [Frozen<Shape>; 3]) -> Game {
+pub fn Game.new(take shapes: Shapes) -> Game {
   claim every die: Die { result.has_nothing_of(die) }
 
   Game { shapes, editions: [0; 3], copies: Tally(), player: Tally() }
