@@ -1,8 +1,13 @@
 // Steps and questions that the page's tests share.
 import json
+import random { Rng }
 import test_tabs { BrowserTab, becomes_true, css, role }
 import ./paint/sprite { Sprite }
+import ./physics/body { random_vector }
 import ./putty/mesh { Vector }
+import ./putty/molding { knocked, patted }
+import ./putty/shape { Shape }
+import ./rules/game { Shapes }
 
 pub fn verdict(tab: BrowserTab) -> Text { tab.texts(css(".verdict h2")).join("") }
 
@@ -78,4 +83,15 @@ pub fn share_painted(tab: BrowserTab, canvas: Str, width: F64, sprite: Sprite) -
   }
 
   matched / tried
+}
+
+// Three dice that have each had a pat and a knock, so that no point is at a round number.
+pub fn battered(edit rng: Rng) -> Shapes {
+  var shapes = [Frozen.of(Shape.cube()); 3]
+  for edit shape in shapes {
+    direction = random_vector(edit rng).normalize_or_zero()
+    shape = Frozen.of(knocked(patted(shape.value, rng.below(3)), direction, 0.2))
+  }
+
+  shapes
 }

@@ -1,0 +1,47 @@
+// A set of dice as the text that's stored in the browser.
+import crc
+import json { Json }
+import ../putty/mesh { Vector }
+import ../putty/shape { Shape }
+import ../rules/dice { Die }
+import ../rules/game { Shapes }
+import ../rules/shelf { DiceSet, Name }
+
+// The points of each die, in the order of `Die.all`.
+type Dice = [List<Vector>; 3]
+
+data StoredSet { name: Name, dice: Dice }
+StoredSet is Json { is_saved = true }
+
+pub type Flaw = unsound(Die)
+
+fn dice_of(shapes: Shapes) -> Dice { [shapes[0].points, shapes[1].points, shapes[2].points] }
+
+// Each die has to pass the very check that a reload makes.
+fn shapes_of(dice: Dice) -> Shapes {
+  [shape_of(dice, :coral), shape_of(dice, :honey), shape_of(dice, :sky)]
+}
+
+fn shape_of(dice: Dice, die: Die) -> Frozen<Shape> {
+  Frozen.of(Shape.restored(dice[Int(die)]) else fail Flaw.unsound(die))
+}
+
+// What's stored begins with a checksum, since a changed digit often leaves a die that's sound.
+fn sealed(text: Str) -> Text { "{crc.crc32(0, text)} {text}" }
+
+fn unsealed(stored: Str) -> Str? {
+  (checksum, rest) = stored.cut(' ')
+  text = try rest
+  if checksum == "{crc.crc32(0, text)}" { text } else { none }
+}
+
+pub fn stored_set(set: DiceSet) -> Text {
+  sealed(json.encode(StoredSet { name: set.name, dice: dice_of(set.shapes) }))
+}
+
+// This is none if the set is damaged.
+pub fn set_in(stored: Str) -> DiceSet? {
+  found = try json.try_decode<StoredSet>(try unsealed(stored))
+  shapes = shapes_of(found.dice) catch Flaw(_) { return none }
+  DiceSet { name: found.name, shapes }
+}

@@ -1,0 +1,25 @@
+import random
+import ../helpers { battered }
+
+test "a stored set comes back exactly, unless any one of its characters has changed" {
+  set_time_limit(120s)
+  var rng = random.new(each(0..3))
+  set = DiceSet { name: "A \"set\" \\ 🎲", shapes: battered(edit rng) }
+  stored = stored_set(set)
+  expect set_in(stored) == set
+  for tried in 0..60 {
+    var bytes = stored.bytes.list()
+    at = if tried < 20 { tried } else { 60 + rng.below(bytes.size - 60) }
+    bytes[at] = if bytes[at] == '1' { '2' } else { '1' }
+    expect set_in(bytes.utf8_lossy()) is none
+  }
+
+  expect set_in(stored[..stored.size / 2]) is none and set_in("") is none
+}
+
+test "a stored die that isn't sound is damage, even under the right checksum" {
+  var dice = dice_of([Frozen.of(Shape.cube()); 3])
+  expect set_in(sealed(json.encode(StoredSet { name: "Cubes", dice }))) is not none
+  for edit point in dice[each(0..3)] { point = point * 1.1 }
+  expect set_in(sealed(json.encode(StoredSet { name: "Cubes", dice }))) is none
+}
