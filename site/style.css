@@ -187,9 +187,9 @@ main > header p { color: var(--muted-foreground) }
 .results small, .results p { min-height: 1.5em; margin: 0; color: var(--muted-foreground) }
 .results .reason { color: var(--foreground) }
 
-.puzzles { grid-column: 1 / -1 }
-.puzzles h2 { margin: 0 0 0.5rem; font-size: 1.15rem; font-weight: 800 }
-.puzzles h2 small { margin-left: 0.4em; color: var(--muted-foreground); font-size: 0.85rem; font-weight: 400 }
+.puzzles, .shelf { grid-column: 1 / -1 }
+:is(.puzzles, .shelf) > h2 { margin: 0 0 0.5rem; font-size: 1.15rem; font-weight: 800 }
+:is(.puzzles, .shelf) > h2 small { margin-left: 0.4em; color: var(--muted-foreground); font-size: 0.85rem; font-weight: 400 }
 
 .puzzles ul {
   display: grid;
@@ -207,6 +207,33 @@ main > header p { color: var(--muted-foreground) }
 .puzzles p { margin: 0.2rem 0 }
 .puzzles details { margin: 0; padding: 0; border: 0; color: var(--muted-foreground) }
 .puzzles summary { justify-content: start; width: fit-content; padding: 0; font-weight: 400 }
+
+.shelf { margin-top: 0.75rem }
+.shelf > form { display: flex; flex-wrap: wrap; gap: 0.35rem 0.5rem; max-width: 38rem }
+.shelf > form input { flex: 1; width: auto; min-width: 0 }
+.shelf > p { margin: 0.5rem 0 0 }
+.refusal { color: light-dark(#b3261e, #ff998b); font-weight: 600 }
+.shelf, .toast, dialog { overflow-wrap: anywhere }
+
+.shelf > ul {
+  display: grid;
+  grid-template-columns: repeat(auto-fill, minmax(min(17.5rem, 100%), 1fr));
+  gap: 0.75rem;
+  margin: 0.75rem 0 0;
+  padding: 0;
+  list-style: none;
+}
+
+.shelf > ul > li { position: relative; display: flex; flex-direction: column; gap: 0.25rem; margin: 0; padding: 0.7rem 0.9rem; border-radius: 1rem; background: var(--tile) }
+.shelf li > * { margin: 0 }
+.shelf h3 { font-size: 0.95rem; font-weight: 800; white-space: pre-wrap }
+.shelf canvas { align-self: center; width: min(100%, 15.75rem) }
+.shelf li > footer { display: flex; flex-wrap: wrap; gap: 0.25rem; margin-top: auto; padding-top: 0.25rem }
+.shelf .damaged h3 { display: flex; align-items: center; gap: 0.4em }
+
+/* The mark sits on the card's edge, so that nothing moves when it comes or goes. */
+.shelf .current { box-shadow: inset 0 0 0 2px var(--primary) }
+.shelf .badge { position: absolute; top: -0.6rem; right: 0.9rem; background: var(--primary); color: var(--primary-foreground) }
 
 .notes {
   grid-column: 1 / -1;
@@ -226,6 +253,8 @@ main > header p { color: var(--muted-foreground) }
   h1 { font-size: 1.6rem }
   .tag, .tag.cocked { font-size: 0.75rem }
   .results { font-size: 0.85rem }
+  .shelf { margin-top: 0 }
+  .shelf > form label { width: 100% }
 }
 
 /* Text stops shrinking before the circle does, so a narrow one needs more room under it. */

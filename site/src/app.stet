@@ -3,6 +3,7 @@ import widgets/toasts
 import ./page/circle { Circle }
 import ./page/handling { Tool }
 import ./page/puzzle_cards { Puzzles }
+import ./page/shelf_cards { Shelf }
 import ./page/table { Table }
 import ./page/tools { Tools }
 
@@ -27,6 +28,7 @@ view Page() {
     </section>
     <section class="throwing" aria-label="The tray"><Table/></section>
     <Puzzles/>
+    <Shelf/>
     <Notes/>
     <toasts.ToastList/>
   </main>

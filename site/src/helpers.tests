@@ -1,7 +1,7 @@
 // Steps and questions that the page's tests share.
 import json
 import random { Rng }
-import test_tabs { BrowserTab, becomes_true, css, role }
+import test_tabs { BrowserTab, becomes_true, css, open_tab, role }
 import ./paint/sprite { Sprite }
 import ./physics/body { random_vector }
 import ./putty/mesh { Vector }
@@ -95,3 +95,29 @@ pub fn battered(edit rng: Rng) -> Shapes {
 
   shapes
 }
+
+// Opens the page with few frames, which makes waiting for the copies cheaper.
+pub fn open_slowly(browser: Str = "tab") -> BrowserTab {
+  tab = open_tab("/", browser: browser)
+  tab.set_frame_rate(4)
+  tab
+}
+
+pub fn pat(tab: BrowserTab, faces: Str, count: Int) {
+  for _ in 0..count { tab.click("Pat {faces} flatter") }
+}
+
+// The text that a reload would read the dice from, which has every point of them in full.
+pub fn dice_text(tab: BrowserTab) -> Text {
+  tab.stored(:local, "shapes") else panic("none is saved")
+}
+
+pub fn keep(tab: BrowserTab, name: Str) {
+  tab.type("Name for these dice", name)
+  tab.click("Keep")
+}
+
+pub fn names(tab: BrowserTab) -> List<Text> { tab.texts(css(".shelf h3")) }
+pub fn marked(tab: BrowserTab) -> List<Text> { tab.texts(css(".shelf li:has(.badge) h3")) }
+pub fn refusal(tab: BrowserTab) -> Text { tab.texts(css(".refusal[role=alert]")).join("") }
+pub fn records(tab: BrowserTab) -> List<Text> { tab.texts(css(".results .record")) }

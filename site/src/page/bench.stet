@@ -1,16 +1,12 @@
 // One die, held up close to be turned and molded.
 import browser
-import vectors { vec2, vec3 }
+import vectors { vec2 }
 import ../paint/camera { Spot }
-import ../physics/body { Turn }
 import ../putty/shape { Shape }
 import ../rules/dice { Die }
-import ./handling { Grip, Tool, grip_at, grip_between, picture_size, turned }
+import ./handling { Grip, Tool, first_turn, grip_at, grip_between, picture_size, turned }
 import ./portrait { Cue, Portrait }
 import ./session
-
-// A die starts with a corner toward the viewer, so that all three of its numbers show.
-const first_turn: Turn = Turn.from_rotation_vector(vec3(0.0, 0.0, -0.66))
 
 // How far one press of a key drags.
 const key_step = 14.0

@@ -1,5 +1,5 @@
 // Works out what a drag over the close-up of a die does to it.
-import vectors { vec2 }
+import vectors { vec2, vec3 }
 import ../paint/camera { Camera, Spot }
 import ../physics/body { Turn }
 import ../putty/mesh { Vector, mesh }
@@ -10,6 +10,9 @@ import ../rules/dice { Face }
 // The close-up is a square of this size.
 pub const picture_size = 290.0
 pub const close_up: Camera = Camera(30.0, 18.0, 56.0, vec2(picture_size, picture_size) / 2.0)
+
+// A die starts with a corner toward the viewer, so that all three of its numbers show.
+pub const first_turn: Turn = Turn.from_rotation_vector(vec3(0.0, 0.0, -0.66))
 
 // A drag has to go this far before it molds, so that a click or a slip doesn't clear the tallies.
 const slack = 3.0

@@ -1,13 +1,14 @@
 // The close-up picture of a die, and the cue that's drawn over it.
 import browser
-import vectors { vec3 }
+import vectors { vec2, vec3 }
 import extra/space
-import ../paint/camera { Spot }
+import ../paint/camera { Camera, Spot }
 import ../paint/canvas { Pen, draw_die, wipe }
 import ../physics/body { Turn }
 import ../physics/jiggle { Jiggle }
 import ../rules/dice { Die }
-import ./handling { close_up, picture_size }
+import ../rules/game { Shapes }
+import ./handling { close_up, first_turn, picture_size }
 import ./session
 
 // The canvas has this many pixels to each of the picture's, which smooths the die's edges.
@@ -52,6 +53,34 @@ pub view Portrait(die: Die, turn: Turn, is_held: Bool) {
     height={picture_size * sharpness}
     role="img"
     aria-label="The {die.label} die"
+    on.mount={@pen = element.get_context("2d")}
+  ></canvas>
+}
+
+// Each die in a snapshot has a square of this many pixels.
+const snapshot_size = 168.0
+
+// A small picture of three dice side by side, each as its close-up first shows it.
+pub view Snapshot(shapes: Shapes, label: Str) {
+  var pen: Pen? = none
+
+  task repaint {
+    restart on @pen is none, shapes
+
+    ready = @pen else return
+    wipe(ready)
+    for die in Die.all {
+      center = vec2(F64(Int(die)) + 0.5, 0.5) * snapshot_size
+      camera = Camera { ..close_up.enlarged(snapshot_size / picture_size), center }
+      draw_die(ready, die, shapes[Int(die)].points.map(point => first_turn.rotate(point)), camera)
+    }
+  }
+
+  <canvas
+    width={3.0 * snapshot_size}
+    height={snapshot_size}
+    role="img"
+    aria-label={label}
     on.mount={@pen = element.get_context("2d")}
   ></canvas>
 }

@@ -71,9 +71,14 @@ pub fn take_back() {
   if @history.undo(edit shapes) { restore(shapes) }
 }
 
-pub fn start_over() {
-  if @has_dents { @history.record(@game.shapes) }
-  restore(cubes())
+pub fn start_over() { _ = take_down(cubes()) }
+
+// Reshapes the dice that differ from these, as one step. This returns false if none does.
+pub fn take_down(shapes: Shapes) -> Bool {
+  if shapes == @game.shapes { return false }
+  @history.record(@game.shapes)
+  restore(shapes)
+  true
 }
 
 fn restore(shapes: Shapes) {

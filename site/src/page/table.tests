@@ -1,7 +1,7 @@
 import random
 import test_tabs { BrowserTab, becomes_true, css, open_tab, role, wait }
 import vectors { vec3 }
-import ../helpers { bouts, drag, reload_with, share_painted, top }
+import ../helpers { bouts, drag, records, reload_with, share_painted, top }
 import ../paint/camera { Spot }
 import ../paint/numerals { distance_to_numeral }
 import ../paint/sprite { sprite_of }
@@ -55,8 +55,6 @@ fn settle(tab: BrowserTab) -> List<Int?> {
 
   tab.texts(css(".tag")).map(text => text.to_int())
 }
-
-fn records(tab: BrowserTab) -> List<Text> { tab.texts(css(".results .record")) }
 
 test "each toss is scored by the numbers that the dice show" {
   set_time_limit(120s)

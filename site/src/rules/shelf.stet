@@ -13,7 +13,13 @@ pub data DiceSet { name: Name, shapes: Shapes }
 // A place on the shelf. `set` is none if what's stored there is damaged.
 pub data Place { key id: Text, set: DiceSet? }
 
-pub type Refusal = already_kept(name: Text) | full | blank_name | long_name | name_taken(name: Text)
+pub type Refusal =
+  | already_kept(name: Text)
+  | full
+  | blank_name
+  | long_name
+  | name_taken(name: Text)
+  | no_room
 
 spec fn Place.has_shapes(self, shapes: Shapes) -> Bool {
   @set is some(set) and set.shapes == shapes

@@ -1,0 +1,107 @@
+// The shelf, with a card for each set that's on it.
+import browser
+import icons { Icon }
+import widgets/toasts
+import ../rules/shelf { DiceSet, Refusal, longest_name, most_sets, suggested_name }
+import ./portrait { Snapshot }
+import ./session
+import ./shelving
+
+fn words_for(refusal: Refusal) -> Text {
+  match refusal {
+    :already_kept(name) => "Those dice are already on the shelf, as “{name}”."
+    :full => "The shelf is full, with {most_sets} sets. Remove one first."
+    :blank_name => "A set needs a name, and spaces alone won't do."
+    :long_name => "That name is too long. The most is {longest_name} characters."
+    :name_taken(name) => "Another set is already called “{name}”."
+    :no_room => "This browser has no room to store that, so nothing has changed."
+  }
+}
+
+pub view Shelf() {
+  <section class="shelf" aria-labelledby="shelf">
+    <h2 id="shelf">"Shelf " <small>"{shelving.places.size} of {most_sets} sets"</small></h2>
+    <Keeper/>
+    if shelving.places.is_empty() {
+      <p class="muted">
+        "Nothing is here yet. Keep some dice, and you can take them down again later."
+      </p>
+    } else {
+      <ul>
+        for place in shelving.places {
+          if place.set is some(set) { <Card set={set}/> } else { <DamagedCard/> }
+        }
+      </ul>
+    }
+  </section>
+}
+
+view Keeper() {
+  // Until something is typed, the field has the suggestion.
+  var typed: Text? = none
+  var notice = Notice {}
+
+  live name = @typed else suggested_name(shelving.places)
+
+  fn keep() {
+    kept = shelving.keep(@name) catch Refusal(refusal) { return @notice.say(words_for(refusal)) }
+    (@typed, @notice) = (none, Notice {})
+    toasts.show("Kept “{kept}”.", kind: :success)
+  }
+
+  <form class="row" on.submit={keep()}>
+    <label for="new-name">"Name for these dice"</label>
+    <input
+      id="new-name"
+      autocomplete="off"
+      value={@name}
+      on.input={@typed = value}
+      on.focus={if @typed is none { select_all(event) }}
+    />
+    <button class="primary"><Icon name={icons.archive}/>"Keep"</button>
+  </form>
+  <Alert notice={@notice}/>
+}
+
+fn select_all(event: BasicEvent) {
+  if browser.event_of(event.handle)?.target?.as<HTMLInputElement>() is some(field) {
+    field.select()
+  }
+}
+
+// Why something was refused. Each refusal is counted, so that a repeat is announced again.
+data Notice { words: Text = "", count: Int = 0 }
+
+fn Notice.say(edit self, take words: Text) { self = Notice { words, count: @count + 1 } }
+
+view Alert(notice: Notice) {
+  if notice.count > 0 {
+    <p class="refusal" role="alert" key={notice.count}>{notice.words}</p>
+  }
+}
+
+view Card(set: DiceSet) {
+  live is_current = set.shapes == session.game.shapes
+
+  fn take_down() {
+    if session.take_down(set.shapes) { toasts.show("Took down “{set.name}”.") }
+  }
+
+  <li class.current={@is_current}>
+    <h3>{set.name}</h3>
+    <Snapshot shapes={set.shapes} label="The dice of {set.name}"/>
+    <footer>
+      <button class="small" aria-label="Take down {set.name}" on.click={take_down()}>
+        "Take down"
+      </button>
+    </footer>
+    if @is_current { <p class="badge primary">"Current dice"</p> }
+  </li>
+}
+
+view DamagedCard() {
+  <li class="damaged">
+    <h3><Icon name={icons.triangle_alert}/>"Damaged set"</h3>
+    <p>"This set was damaged in the browser's storage, and can only be removed."</p>
+  </li>
+}

@@ -1,0 +1,130 @@
+import test_tabs { BrowserTab, becomes_true, css, role, wait }
+import ../helpers {
+  bouts, dice_text, keep, marked, names, odds, open_slowly, pat, records, refusal,
+}
+
+with test_tabs
+
+// Keeps a Coral whose 2s have had ten pats, goes back to cubes, and gives the text of those dice.
+fn keep_flat_coral(tab: BrowserTab) -> Text {
+  pat(tab, "Coral's 2s", 10)
+  kept = dice_text(tab)
+  keep(tab, "Flat Coral")
+  tab.click("Cubes again")
+  kept
+}
+
+test "a set comes down exactly as it was kept, as one step, and stays on the shelf" {
+  set_time_limit(120s)
+  tab = open_slowly()
+  expect names(tab) == [] and tab.value("Name for these dice") == "Set 1"
+  pat(tab, "Coral's 2s", 3)
+  pat(tab, "Sky's 7s", 2)
+  kept = dice_text(tab)
+  tab.click("Keep")
+  expect marked(tab) == ["Set 1"] and tab.value("Name for these dice") == "Set 2"
+  tab.click("Undo")
+  expect names(tab) == ["Set 1"] and marked(tab) == []
+  tab.click("Cubes again")
+  tab.reload()
+  tab.click("Take down Set 1")
+  expect dice_text(tab) == kept and marked(tab) == ["Set 1"]
+  tab.click("Undo")
+  expect tab.is_disabled("Cubes again") and tab.is_disabled("Undo") and names(tab) == ["Set 1"]
+}
+
+test "taking a set down clears the tallies of just the dice that differ, and spoils a throw" {
+  set_time_limit(240s)
+  tab = open_slowly()
+  _ = keep_flat_coral(tab)
+  tab.reload()
+  tab.set_frame_rate(20)
+  while records(tab).any(record => record.contains(" 0–0 ")) {
+    tab.click("Toss")
+    expect becomes_true(10s, () => tab.count(css(".tag")) == 3)
+  }
+
+  (own, copies) = (records(tab)[1], bouts(tab)[1])
+  tab.click("Take down Flat Coral")
+  expect odds(tab, "coral") == [-1, -1, -1] and copies > 400 and bouts(tab) == [0, copies, 0]
+  expect records(tab) == ["Coral 0–0 Honey", own, "Sky 0–0 Coral"]
+
+  wait(300ms)
+  before = bouts(tab)
+  tab.click("Take down Flat Coral")
+  expect before[0] > 0 and bouts(tab) == before
+  tab.click("Undo")
+  expect tab.is_disabled("Undo") and tab.is_disabled("Cubes again")
+
+  tab.click("Toss")
+  wait(600ms)
+  tab.click("Take down Flat Coral")
+  wait(7s)
+  expect tab.is_visible("A die was reshaped in mid-throw, so that one didn't count.")
+  expect records(tab) == ["Coral 0–0 Honey", own, "Sky 0–0 Coral"]
+}
+
+test "Keep says why it refuses shapes or a name, and suggests the lowest name that's free" {
+  set_time_limit(120s)
+  tab = open_slowly()
+  _ = keep_flat_coral(tab)
+  tab.click("Undo")
+  keep(tab, "Again")
+  expect refusal(tab) == "Those dice are already on the shelf, as “Flat Coral”."
+  pat(tab, "Sky's 3s", 1)
+  keep(tab, "flat coral")
+  expect refusal(tab) == "Another set is already called “Flat Coral”."
+  keep(tab, "   ")
+  expect refusal(tab) == "A set needs a name, and spaces alone won't do."
+  keep(tab, "W".repeat(41))
+  expect refusal(tab) == "That name is too long. The most is 40 characters."
+  expect names(tab) == ["Flat Coral"]
+
+  tab.resize(390, 800)
+  keep(tab, "W".repeat(40))
+  expect names(tab) == ["W".repeat(40), "Flat Coral"] and refusal(tab) == ""
+  for part in ["html", ".shelf li.current", ".toast"] {
+    expect not tab.overflows_horizontally(css(part))
+  }
+
+  for name in ["Set 1", "set 3"] {
+    pat(tab, "Sky's 3s", 1)
+    keep(tab, name)
+  }
+
+  expect tab.value("Name for these dice") == "Set 2"
+}
+
+test "a set that's damaged in storage says so, and the others come down exactly" {
+  set_time_limit(120s)
+  tab = open_slowly()
+  var kept = List<Text>()
+  for faces in ["Coral's 2s", "Honey's 6s", "Sky's 7s"] {
+    pat(tab, faces, 1)
+    kept.push(dice_text(tab))
+    tab.click("Keep")
+  }
+
+  id = tab.stored_keys(:unsent).first_where(key => key.starts_with("set/2/"))
+    else panic("it's kept")
+  text = tab.stored(:unsent, id) else panic("it's kept")
+  tab.store(:unsent, id, text[..text.size / 2], is_heard: false)
+  tab.reload()
+  expect names(tab) == ["Set 3", "Damaged set", "Set 1"]
+  for at in [0, 2] {
+    tab.click("Take down Set {at + 1}")
+    expect dice_text(tab) == kept[at]
+  }
+}
+
+test "when the browser has no room, Keep says so, and no set shows" {
+  set_time_limit(120s)
+  tab = open_slowly()
+  tab.set_storage_full(true)
+  keep(tab, "Cubes")
+  expect refusal(tab) == "This browser has no room to store that, so nothing has changed."
+  expect names(tab) == []
+  tab.set_storage_full(false)
+  tab.click("Keep")
+  expect names(tab) == ["Cubes"]
+}

@@ -1,0 +1,53 @@
+// The sets that are on the shelf. Each is stored under a key of its own, so that neither damage nor
+// another tab's work on one set can cost another. The page shows only what has been stored.
+import page
+import storage
+import ../rules/shelf { DiceSet, Place, Refusal, new_set }
+import ./session
+import ./set_text { set_in, stored_set }
+
+// A set's key is "set/NUMBER/UUID", where a newer set has a higher number.
+const prefix = "set/"
+
+// Checking a set's dice takes a while, so that's done again only if its text has changed.
+data Reading { text: Text, place: Place }
+
+var readings = read_shelf([])
+live other_tabs = storage.watch(prefix, on.outside_change: look_again())
+
+// The newest is first.
+pub live places = @readings.map(reading => reading.place)
+
+fn number_in(id: Str) -> Int {
+  digits = id[prefix.size..].cut('/').0
+  u32.of(digits.to_int() else 0) else 0
+}
+
+fn read_shelf(known: [Reading]) -> List<Reading> {
+  ids = Storage.keys(:unsent).filter(id => id.starts_with(prefix))
+  ids.sorted_by(id => -number_in(id)).filter_map(id => {
+    text = try Storage.get(:unsent, id)
+    known.first_where(reading => reading.place.id == id and reading.text == text)
+      else Reading { text, place: Place { id, set: set_in(text) } }
+  })
+}
+
+// Each change begins with this too, since a tab may not have heard of another's latest.
+fn look_again() { @readings = read_shelf(@readings) }
+
+fn add(set: DiceSet) {
+  number = if @places.first() is some(newest) { number_in(newest.id) + 1 } else { 1 }
+  if not Storage.set(:unsent, "{prefix}{number}/{page.uuid()}", stored_set(set)) {
+    fail Refusal.no_room
+  }
+
+  look_again()
+}
+
+// Returns the name that the dice were kept under.
+pub fn keep(typed: Str) -> Text {
+  look_again()
+  set = new_set(@places, typed, session.game.shapes)
+  add(set)
+  set.name
+}
