@@ -229,6 +229,11 @@ main > header p { color: var(--muted-foreground) }
 .shelf h3 { font-size: 0.95rem; font-weight: 800; white-space: pre-wrap }
 .shelf canvas { align-self: center; width: min(100%, 15.75rem) }
 .shelf li > footer { display: flex; flex-wrap: wrap; gap: 0.25rem; margin-top: auto; padding-top: 0.25rem }
+.figures { min-height: 4lh; font-variant-numeric: tabular-nums }
+.figures p { margin: 0 }
+.figures .headline { font-weight: 700 }
+.brief strong { display: inline-block; min-width: 2.7em; color: var(--putty-text); font-weight: 800 }
+.brief.unsure strong { color: var(--muted-foreground) }
 .shelf .damaged h3 { display: flex; align-items: center; gap: 0.4em }
 
 /* The mark sits on the card's edge, so that nothing moves when it comes or goes. */

@@ -119,5 +119,6 @@ pub fn keep(tab: BrowserTab, name: Str) {
 
 pub fn names(tab: BrowserTab) -> List<Text> { tab.texts(css(".shelf h3")) }
 pub fn marked(tab: BrowserTab) -> List<Text> { tab.texts(css(".shelf li:has(.badge) h3")) }
+pub fn figures(tab: BrowserTab) -> List<Text> { tab.texts(css(".figures p")) }
 pub fn refusal(tab: BrowserTab) -> Text { tab.texts(css(".refusal[role=alert]")).join("") }
 pub fn records(tab: BrowserTab) -> List<Text> { tab.texts(css(".results .record")) }

@@ -13,6 +13,13 @@ fn telling_of(die: Die, duel: Duel) -> Telling {
   }
 }
 
+fn words_for(die: Die, duel: Duel) -> Text {
+  if duel.counted() == 0 { return "{die.label} or {die.next().label}" }
+  telling = telling_of(die, duel)
+  verb = if duel.lead() == :too_close { "≈" } else { "beats" }
+  "{telling.leader.label} {verb} {telling.trailer.label}"
+}
+
 // This is drawn at the foot of the ring pointing clockwise, and then moved to its place.
 pub view Arrow(die: Die, duel: Duel) {
   live telling = telling_of(die, duel)
@@ -38,18 +45,24 @@ pub view Score(die: Die, duel: Duel) {
   <p class="score after-{die.name} {@telling.leader.name}" class.unsure={duel.lead() == :too_close}>
     if percent(@telling.wins, duel.counted()) is some(share) {
       <strong>"{share}%"</strong>
-      <span>
-        if duel.lead() == :too_close {
-          "{@telling.leader.label} ≈ {@telling.trailer.label}"
-        } else {
-          "{@telling.leader.label} beats {@telling.trailer.label}"
-        }
-      </span>
+      <span>{words_for(die, duel)}</span>
       <small>"{@telling.wins.with_commas()} to {@telling.losses.with_commas()}"</small>
     } else {
       <strong>"?"</strong>
-      <span>"{die.label} or {die.next().label}"</span>
+      <span>{words_for(die, duel)}</span>
       <small>"nothing counted"</small>
     }
+  </p>
+}
+
+// A score on one line, for a set on the shelf.
+pub view BriefScore(die: Die, duel: Duel) {
+  live telling = telling_of(die, duel)
+
+  <p class="brief {@telling.leader.name}" class.unsure={duel.lead() == :too_close}>
+    <strong>
+      if percent(@telling.wins, duel.counted()) is some(share) { "{share}%" } else { "?" }
+    </strong>
+    " {words_for(die, duel)}"
   </p>
 }

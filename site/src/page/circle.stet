@@ -37,7 +37,7 @@ view Verdict() {
   </div>
 }
 
-fn headline(standing: Standing, is_final: Bool) -> Text {
+pub fn headline(standing: Standing, is_final: Bool) -> Text {
   match standing {
     :circle => "The circle holds"
     :reversed => "The circle runs backward"

@@ -5,12 +5,12 @@ import ../putty/mesh { Vector }
 import ../putty/shape { Shape }
 import ../rules/dice { Die }
 import ../rules/game { Shapes }
-import ../rules/shelf { DiceSet, Name }
+import ../rules/shelf { DiceSet, Figures, Name }
 
 // The points of each die, in the order of `Die.all`.
 type Dice = [List<Vector>; 3]
 
-data StoredSet { name: Name, dice: Dice }
+data StoredSet { name: Name, dice: Dice, figures: Figures? = none }
 StoredSet is Json { is_saved = true }
 
 pub type Flaw = unsound(Die)
@@ -36,12 +36,12 @@ fn unsealed(stored: Str) -> Str? {
 }
 
 pub fn stored_set(set: DiceSet) -> Text {
-  sealed(json.encode(StoredSet { name: set.name, dice: dice_of(set.shapes) }))
+  sealed(json.encode(StoredSet { name: set.name, dice: dice_of(set.shapes), figures: set.figures }))
 }
 
 // This is none if the set is damaged.
 pub fn set_in(stored: Str) -> DiceSet? {
   found = try json.try_decode<StoredSet>(try unsealed(stored))
   shapes = shapes_of(found.dice) catch Flaw(_) { return none }
-  DiceSet { name: found.name, shapes }
+  DiceSet { name: found.name, shapes, figures: found.figures }
 }

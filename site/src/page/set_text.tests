@@ -1,15 +1,17 @@
 import random
 import ../helpers { battered }
+import ../rules/tally { Duel }
 
 test "a stored set comes back exactly, unless any one of its characters has changed" {
   set_time_limit(120s)
   var rng = random.new(each(0..3))
-  set = DiceSet { name: "A \"set\" \\ 🎲", shapes: battered(edit rng) }
+  figures = Figures { standing: :underdog(:sky), duels: [Duel { wins: 7, losses: 3, voids: 1 }; 3] }
+  set = DiceSet { name: "A \"set\" \\ 🎲", shapes: battered(edit rng), figures }
   stored = stored_set(set)
   expect set_in(stored) == set
   for tried in 0..60 {
     var bytes = stored.bytes.list()
-    at = if tried < 20 { tried } else { 60 + rng.below(bytes.size - 60) }
+    at = if tried < 20 { tried } else { rng.below(bytes.size) }
     bytes[at] = if bytes[at] == '1' { '2' } else { '1' }
     expect set_in(bytes.utf8_lossy()) is none
   }

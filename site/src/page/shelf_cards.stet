@@ -2,7 +2,10 @@
 import browser
 import icons { Icon }
 import widgets/toasts
+import ../rules/dice { Die }
 import ../rules/shelf { DiceSet, Refusal, longest_name, most_sets, suggested_name }
+import ./arrow { BriefScore }
+import ./circle { headline }
 import ./portrait { Snapshot }
 import ./session
 import ./shelving
@@ -90,6 +93,14 @@ view Card(set: DiceSet) {
   <li class.current={@is_current}>
     <h3>{set.name}</h3>
     <Snapshot shapes={set.shapes} label="The dice of {set.name}"/>
+    <div class="figures">
+      if set.figures is some(figures) {
+        <p class="headline">{headline(figures.standing, true)}</p>
+        for die in Die.all { <BriefScore die={die} duel={figures.duels[Int(die)]}/> }
+      } else {
+        <p class="muted">"not measured yet"</p>
+      }
+    </div>
     <footer>
       <button class="small" aria-label="Take down {set.name}" on.click={take_down()}>
         "Take down"

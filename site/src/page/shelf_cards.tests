@@ -1,6 +1,7 @@
-import test_tabs { BrowserTab, becomes_true, css, role, wait }
+import test_tabs { BrowserTab, TestColor, becomes_true, css, role, wait }
 import ../helpers {
-  bouts, dice_text, keep, marked, names, odds, open_slowly, pat, records, refusal,
+  bouts, dice_text, figures, keep, marked, names, odds, open_slowly, pat, records, refusal, verdict,
+  wait_for_the_copies,
 }
 
 with test_tabs
@@ -127,4 +128,83 @@ test "when the browser has no room, Keep says so, and no set shows" {
   tab.set_storage_full(false)
   tab.click("Keep")
   expect names(tab) == ["Cubes"]
+}
+
+// The headline and the arrows that are around the circle, as a set's card would give them.
+fn figures_of_page(tab: BrowserTab) -> List<Text> {
+  (shares, words) = (tab.texts(css(".score strong")), tab.texts(css(".score span")))
+  [verdict(tab), "{shares[0]} {words[0]}", "{shares[1]} {words[1]}", "{shares[2]} {words[2]}"]
+}
+
+// The colors along the middle of a set's picture, from one edge to the other.
+fn picture_of(tab: BrowserTab, name: Str) -> List<TestColor> {
+  target = role(:img, "The dice of {name}")
+  box = tab.bounding_box(target)
+  List.filled_by(60, at => tab.color_at(target, box.width * F64(at) / 60.0, box.height / 2.0))
+}
+
+test "a set that's kept once the copies are in has their figures, and its picture, for good" {
+  set_time_limit(240s)
+  tab = open_slowly()
+  pat(tab, "Coral's 2s", 10)
+  wait_for_the_copies(tab)
+  (kept, measured) = (dice_text(tab), figures_of_page(tab))
+  keep(tab, " Flat Coral ")
+  expect marked(tab) == ["Flat Coral"] and figures(tab) == measured
+  expect measured[0] == "Honey beats both"
+  arrows = [(61, "Honey beats Coral"), (56, "Honey beats Sky"), (88, "Sky beats Coral")]
+  for at, (share, words) in arrows {
+    expect [-2, -1, 0, 1, 2].any(luck => measured[at + 1] == "{share + luck}% {words}")
+  }
+
+  picture = picture_of(tab, "Flat Coral")
+  expect picture[..20].any(color => color.r > color.g + 80)
+  expect picture[20..40].any(color => color.g > color.b + 80)
+  expect picture[40..].any(color => color.b > color.r + 80)
+
+  tab.set_frame_rate(20)
+  tab.click("Hurl")
+  expect becomes_true(10s, () => tab.count(css(".tag")) == 3) and dice_text(tab) != kept
+  tab.click("Cubes again")
+  tab.reload()
+  expect figures(tab) == measured and picture_of(tab, "Flat Coral") == picture and marked(tab) == []
+
+  // A picture is of its own set, and the figures don't join the tallies.
+  keep(tab, "Cubes")
+  cubes = picture_of(tab, "Cubes")
+  expect cubes[..20] != picture[..20] and cubes[20..] == picture[20..]
+  tab.click("Take down Flat Coral")
+  expect dice_text(tab) == kept and bouts(tab)[0] == 0 and bouts(tab)[2] == 0
+}
+
+test "a set is measured only when the copies are in for its very shapes, and only once" {
+  set_time_limit(240s)
+  tab = open_slowly()
+  pat(tab, "Sky's 7s", 5)
+  keep(tab, "Early")
+  wait(500ms)
+  pat(tab, "Honey's 8s", 4)
+  wait_for_the_copies(tab)
+  expect figures(tab) == ["not measured yet"] and marked(tab) == []
+  for _ in 0..4 { tab.click("Undo") }
+  expect figures(tab) == ["not measured yet"] and marked(tab) == ["Early"]
+  wait_for_the_copies(tab)
+  expect figures(tab) == figures_of_page(tab) and figures(tab)[0] == "Sky beats both"
+
+  (measured, counts) = (figures(tab), tab.texts(css(".score small")))
+  stored = tab.stored_keys(:unsent).map(id => tab.stored(:unsent, id))
+  tab.reload()
+  wait_for_the_copies(tab)
+  expect tab.texts(css(".score small")) != counts and figures(tab) == measured
+  expect tab.stored_keys(:unsent).map(id => tab.stored(:unsent, id)) == stored
+}
+
+test "figures that there's no room for aren't shown, and the set is unharmed" {
+  set_time_limit(120s)
+  tab = open_slowly()
+  keep(tab, "Cubes")
+  tab.set_storage_full(true)
+  wait_for_the_copies(tab)
+  expect tab.is_visible("This browser has no room for the figures of “Cubes”.")
+  expect marked(tab) == ["Cubes"] and figures(tab) == ["not measured yet"]
 }

@@ -2,7 +2,9 @@
 // another tab's work on one set can cost another. The page shows only what has been stored.
 import page
 import storage
+import widgets/toasts
 import ../rules/shelf { DiceSet, Place, Refusal, new_set }
+import ../rules/standing { is_complete }
 import ./session
 import ./set_text { set_in, stored_set }
 
@@ -35,13 +37,14 @@ fn read_shelf(known: [Reading]) -> List<Reading> {
 // Each change begins with this too, since a tab may not have heard of another's latest.
 fn look_again() { @readings = read_shelf(@readings) }
 
+fn store(id: Str, set: DiceSet) {
+  if not Storage.set(:unsent, id, stored_set(set)) { fail Refusal.no_room }
+  look_again()
+}
+
 fn add(set: DiceSet) {
   number = if @places.first() is some(newest) { number_in(newest.id) + 1 } else { 1 }
-  if not Storage.set(:unsent, "{prefix}{number}/{page.uuid()}", stored_set(set)) {
-    fail Refusal.no_room
-  }
-
-  look_again()
+  store("{prefix}{number}/{page.uuid()}", set)
 }
 
 // Returns the name that the dice were kept under.
@@ -50,4 +53,18 @@ pub fn keep(typed: Str) -> Text {
   set = new_set(@places, typed, session.game.shapes)
   add(set)
   set.name
+}
+
+task measure {
+  run while is_complete(session.game.copies)
+  restart on @places.map(place => place.id)
+
+  look_again()
+  for place in copy @places {
+    var set = place.set else continue
+    if not set.measure(session.game) { continue }
+    store(place.id, set) catch Refusal(_) {
+      toasts.show("This browser has no room for the figures of “{set.name}”.", kind: :error)
+    }
+  }
 }

@@ -1,14 +1,20 @@
 // What may go on the shelf, and under what name. Each rule gives the one set that's to be stored,
 // so none of them can drop or change another.
 import unicode
-import ./game { Shapes }
+import ./dice { Die }
+import ./game { Game, Shapes }
+import ./standing { Standing, is_complete, standing_of }
+import ./tally { Duel }
 
 pub const most_sets = 12
 pub const longest_name = 40
 
 pub type Name = Text where 1 <= it.char_count() <= longest_name
 
-pub data DiceSet { name: Name, shapes: Shapes }
+// What the copies made of a set. The duels are in the order of `Die.all`.
+pub data Figures { standing: Standing, duels: [Duel; 3] }
+
+pub data DiceSet { name: Name, shapes: Shapes, figures: Figures? = none }
 
 // A place on the shelf. `set` is none if what's stored there is damaged.
 pub data Place { key id: Text, set: DiceSet? }
@@ -65,7 +71,9 @@ pub fn suggested_name(shelf: [Place]) -> Text {
 pub fn new_set(shelf: [Place], typed: Str, shapes: Shapes) -> DiceSet {
   claim succeeds == (would_take(shelf, shapes) and is_allowed(shelf, unicode.trim(typed), none))
   claim if succeeds {
-    result.name == unicode.trim(typed) and identical(result.shapes, shapes)
+    result.name == unicode.trim(typed)
+      and identical(result.shapes, shapes)
+      and result.figures is none
   }
 
   for place in shelf {
@@ -80,8 +88,30 @@ pub fn new_set(shelf: [Place], typed: Str, shapes: Shapes) -> DiceSet {
 pub fn renamed(shelf: [Place], id: Str, set: DiceSet, typed: Str) -> DiceSet {
   claim succeeds == is_allowed(shelf, unicode.trim(typed), id)
   claim if succeeds {
-    result.name == unicode.trim(typed) and identical(result.shapes, set.shapes)
+    result.name == unicode.trim(typed) and identical(result, DiceSet { ..set, name: result.name })
   }
 
   DiceSet { ..set, name: name_from(shelf, typed, id: id) }
+}
+
+// Gives a set its figures, if it has none yet and all the copies are in for its very shapes.
+pub fn DiceSet.measure(edit self, game: Game) -> Bool {
+  spec has_all_bouts = every die: Die { game.copies.duel_of(die).thrown() >= 4000 }
+  claim result == (old @figures is none and @shapes == game.shapes and has_all_bouts)
+  claim identical(self, DiceSet { ..old self, figures: @figures })
+  claim if not result { @figures == old @figures }
+  claim if result {
+    @figures is some(figures)
+      and figures.standing == standing_of(game.copies)
+      and every die: Die { figures.duels[Int(die)] == game.copies.duel_of(die) }
+  }
+
+  copies = game.copies
+  if @figures is not none or not is_complete(copies) or @shapes != game.shapes { return false }
+  @figures = Figures {
+    standing: standing_of(copies),
+    duels: [copies.duel_of(:coral), copies.duel_of(:honey), copies.duel_of(:sky)],
+  }
+
+  true
 }
