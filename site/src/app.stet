@@ -1,4 +1,5 @@
 import site
+import widgets/dialog
 import widgets/toasts
 import ./page/circle { Circle }
 import ./page/handling { Tool }
@@ -30,6 +31,7 @@ view Page() {
     <Puzzles/>
     <Shelf/>
     <Notes/>
+    <dialog.ConfirmDialog/>
     <toasts.ToastList/>
   </main>
 }

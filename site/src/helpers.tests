@@ -117,6 +117,17 @@ pub fn keep(tab: BrowserTab, name: Str) {
   tab.click("Keep")
 }
 
+pub fn rename(tab: BrowserTab, name: Str, typed: Str) {
+  tab.click("Rename {name}")
+  tab.type("New name", typed)
+  tab.press("enter")
+}
+
+pub fn remove(tab: BrowserTab, name: Str) {
+  tab.click("Remove {name}")
+  tab.click(css("dialog button", text: "Remove"))
+}
+
 pub fn names(tab: BrowserTab) -> List<Text> { tab.texts(css(".shelf h3")) }
 pub fn marked(tab: BrowserTab) -> List<Text> { tab.texts(css(".shelf li:has(.badge) h3")) }
 pub fn figures(tab: BrowserTab) -> List<Text> { tab.texts(css(".figures p")) }

@@ -1,6 +1,7 @@
 // The shelf, with a card for each set that's on it.
 import browser
 import icons { Icon }
+import widgets/dialog
 import widgets/toasts
 import ../rules/dice { Die }
 import ../rules/shelf { DiceSet, Refusal, longest_name, most_sets, suggested_name }
@@ -18,12 +19,18 @@ fn words_for(refusal: Refusal) -> Text {
     :long_name => "That name is too long. The most is {longest_name} characters."
     :name_taken(name) => "Another set is already called “{name}”."
     :no_room => "This browser has no room to store that, so nothing has changed."
+    :gone => "That set has been removed or damaged, so it can't be renamed."
   }
 }
 
 pub view Shelf() {
+  // The id of the set that's being renamed, and the name that it had.
+  var renaming: (Text, Text)? = none
+
   <section class="shelf" aria-labelledby="shelf">
-    <h2 id="shelf">"Shelf " <small>"{shelving.places.size} of {most_sets} sets"</small></h2>
+    <h2 id="shelf" tabindex="-1">
+      "Shelf " <small>"{shelving.places.size} of {most_sets} sets"</small>
+    </h2>
     <Keeper/>
     if shelving.places.is_empty() {
       <p class="muted">
@@ -32,11 +39,18 @@ pub view Shelf() {
     } else {
       <ul>
         for place in shelving.places {
-          if place.set is some(set) { <Card set={set}/> } else { <DamagedCard/> }
+          if place.set is some(set) {
+            <Card id={place.id} set={set} on.rename={@renaming = (place.id, set.name)}/>
+          } else {
+            <DamagedCard id={place.id}/>
+          }
         }
       </ul>
     }
   </section>
+  if @renaming is some((id, name)) {
+    <Renamer id={id} name={name} on.close={@renaming = none}/>
+  }
 }
 
 view Keeper() {
@@ -66,6 +80,31 @@ view Keeper() {
   <Alert notice={@notice}/>
 }
 
+view Renamer(id: Str, name: Str, on.close) {
+  var typed: Text = name
+  var notice = Notice {}
+
+  fn rename() {
+    shelving.rename(id, @typed) catch Refusal(refusal) { return @notice.say(words_for(refusal)) }
+    on.close()
+  }
+
+  <dialog.Dialog aria-labelledby="renaming" on.close={on.close()}>
+    <h2 id="renaming">"Rename “{name}”"</h2>
+    <form on.submit={rename()}>
+      <label>
+        "New name"
+        <input autofocus autocomplete="off" value={edit @typed} on.focus={select_all(event)}/>
+      </label>
+      <Alert notice={@notice}/>
+      <footer>
+        <button type="button" on.click={on.close()}>"Cancel"</button>
+        <button class="primary">"Rename"</button>
+      </footer>
+    </form>
+  </dialog.Dialog>
+}
+
 fn select_all(event: BasicEvent) {
   if browser.event_of(event.handle)?.target?.as<HTMLInputElement>() is some(field) {
     field.select()
@@ -83,7 +122,29 @@ view Alert(notice: Notice) {
   }
 }
 
-view Card(set: DiceSet) {
+// `title` is how the set is spoken of in a sentence.
+action ask_to_remove(id: Text, title: Text) {
+  skip if running
+
+  detail = "This can't be undone."
+  if not await dialog.confirm(
+    "Remove {title}?",
+    detail: detail,
+    accept: "Remove",
+    is_destructive: true,
+  ) {
+    return
+  }
+
+  if shelving.remove(id) {
+    toasts.show("Removed {title}.")
+    Window.focus("shelf")
+  } else {
+    toasts.show("This browser wouldn't remove {title}.", kind: :error)
+  }
+}
+
+view Card(id: Str, set: DiceSet, on.rename) {
   live is_current = set.shapes == session.game.shapes
 
   fn take_down() {
@@ -105,14 +166,33 @@ view Card(set: DiceSet) {
       <button class="small" aria-label="Take down {set.name}" on.click={take_down()}>
         "Take down"
       </button>
+      <button class="small ghost" aria-label="Rename {set.name}" on.click={on.rename()}>
+        "Rename"
+      </button>
+      <button
+        class="small ghost"
+        aria-label="Remove {set.name}"
+        on.click={ask_to_remove(id, "“{set.name}”")}
+      >
+        "Remove"
+      </button>
     </footer>
     if @is_current { <p class="badge primary">"Current dice"</p> }
   </li>
 }
 
-view DamagedCard() {
+view DamagedCard(id: Str) {
   <li class="damaged">
     <h3><Icon name={icons.triangle_alert}/>"Damaged set"</h3>
     <p>"This set was damaged in the browser's storage, and can only be removed."</p>
+    <footer>
+      <button
+        class="small"
+        aria-label="Remove the damaged set"
+        on.click={ask_to_remove(id, "the damaged set")}
+      >
+        "Remove"
+      </button>
+    </footer>
   </li>
 }

@@ -1,7 +1,7 @@
 import test_tabs { BrowserTab, TestColor, becomes_true, css, role, wait }
 import ../helpers {
-  bouts, dice_text, figures, keep, marked, names, odds, open_slowly, pat, records, refusal, verdict,
-  wait_for_the_copies,
+  bouts, dice_text, figures, keep, marked, names, odds, open_slowly, pat, records, refusal, remove,
+  rename, verdict, wait_for_the_copies,
 }
 
 with test_tabs
@@ -116,9 +116,13 @@ test "a set that's damaged in storage says so, and the others come down exactly"
     tab.click("Take down Set {at + 1}")
     expect dice_text(tab) == kept[at]
   }
+
+  expect tab.texts(css(".damaged button")) == ["Remove"]
+  remove(tab, "the damaged set")
+  expect names(tab) == ["Set 3", "Set 1"]
 }
 
-test "when the browser has no room, Keep says so, and no set shows" {
+test "when the browser has no room, Keep says so, and no set shows or is renamed" {
   set_time_limit(120s)
   tab = open_slowly()
   tab.set_storage_full(true)
@@ -128,6 +132,12 @@ test "when the browser has no room, Keep says so, and no set shows" {
   tab.set_storage_full(false)
   tab.click("Keep")
   expect names(tab) == ["Cubes"]
+  tab.set_storage_full(true)
+  rename(tab, "Cubes", "Plain cubes")
+  expect refusal(tab).contains("no room") and names(tab) == ["Cubes"]
+  tab.click("Cancel")
+  remove(tab, "Cubes")
+  expect names(tab) == []
 }
 
 // The headline and the arrows that are around the circle, as a set's card would give them.
@@ -169,6 +179,10 @@ test "a set that's kept once the copies are in has their figures, and its pictur
   tab.reload()
   expect figures(tab) == measured and picture_of(tab, "Flat Coral") == picture and marked(tab) == []
 
+  rename(tab, "Flat Coral", "FLAT CORAL")
+  expect names(tab) == ["FLAT CORAL"] and figures(tab) == measured
+  rename(tab, "FLAT CORAL", "Flat Coral")
+
   // A picture is of its own set, and the figures don't join the tallies.
   keep(tab, "Cubes")
   cubes = picture_of(tab, "Cubes")
@@ -207,4 +221,28 @@ test "figures that there's no room for aren't shown, and the set is unharmed" {
   wait_for_the_copies(tab)
   expect tab.is_visible("This browser has no room for the figures of “Cubes”.")
   expect marked(tab) == ["Cubes"] and figures(tab) == ["not measured yet"]
+}
+
+test "a set can be kept, taken down, renamed and removed by keyboard" {
+  set_time_limit(120s)
+  tab = open_slowly()
+  _ = keep_flat_coral(tab)
+  tab.focus("Name for these dice")
+  for key in ["a", "enter"] { tab.press(key) }
+  expect names(tab) == ["a", "Flat Coral"]
+  tab.press_in("Take down Flat Coral", "enter")
+  expect marked(tab) == ["Flat Coral"] and tab.is_focused("Take down Flat Coral")
+
+  tab.press_in("Rename Flat Coral", "enter")
+  for key in ["shift+a", "enter"] { tab.press(key) }
+  expect refusal(tab) == "Another set is already called “a”." and names(tab) == ["a", "Flat Coral"]
+  for key in ["b", "enter"] { tab.press(key) }
+  expect names(tab) == ["a", "Ab"] and tab.is_focused("Rename Ab")
+
+  for key in ["tab", "enter", "escape"] { tab.press(key) }
+  expect names(tab) == ["a", "Ab"] and tab.is_focused("Remove Ab")
+  tab.press("enter")
+  expect tab.is_visible("Remove “Ab”?")
+  tab.press_in(css("dialog button", text: "Remove"), "enter")
+  expect names(tab) == ["a"] and tab.is_focused(css("#shelf")) and tab.is_enabled("Cubes again")
 }

@@ -3,7 +3,7 @@
 import page
 import storage
 import widgets/toasts
-import ../rules/shelf { DiceSet, Place, Refusal, new_set }
+import ../rules/shelf { DiceSet, Place, Refusal, new_set, renamed }
 import ../rules/standing { is_complete }
 import ./session
 import ./set_text { set_in, stored_set }
@@ -53,6 +53,19 @@ pub fn keep(typed: Str) -> Text {
   set = new_set(@places, typed, session.game.shapes)
   add(set)
   set.name
+}
+
+pub fn rename(id: Str, typed: Str) {
+  look_again()
+  set = @places.first_where(place => place.id == id)?.set else fail Refusal.gone
+  store(id, renamed(@places, id, set, typed))
+}
+
+// Returns false if the browser wouldn't.
+pub fn remove(id: Str) -> Bool {
+  was_removed = Storage.set(:unsent, id, none)
+  look_again()
+  was_removed
 }
 
 task measure {

@@ -26,6 +26,7 @@ pub type Refusal =
   | long_name
   | name_taken(name: Text)
   | no_room
+  | gone
 
 spec fn Place.has_shapes(self, shapes: Shapes) -> Bool {
   @set is some(set) and set.shapes == shapes
