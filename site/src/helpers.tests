@@ -1,7 +1,7 @@
 // Steps and questions that the page's tests share.
 import json
 import random { Rng }
-import test_tabs { BrowserTab, becomes_true, css, open_tab, role }
+import test_tabs { BrowserTab, becomes_true, css, open_tab, role, wait }
 import ./paint/sprite { Sprite }
 import ./physics/body { random_vector }
 import ./putty/mesh { Vector }
@@ -126,6 +126,12 @@ pub fn rename(tab: BrowserTab, name: Str, typed: Str) {
 pub fn remove(tab: BrowserTab, name: Str) {
   tab.click("Remove {name}")
   tab.click(css("dialog button", text: "Remove"))
+}
+
+pub fn open_file(tab: BrowserTab, bytes: [u8]) {
+  tab.add_file("set.json", "application/json", bytes)
+  tab.type(css("input[type=file]"), "set.json")
+  wait(10ms)
 }
 
 pub fn names(tab: BrowserTab) -> List<Text> { tab.texts(css(".shelf h3")) }

@@ -1,11 +1,11 @@
-// A set of dice as the text that's stored in the browser.
+// A set of dice as the text that's stored in the browser, or saved in a file.
 import crc
 import json { Json }
 import ../putty/mesh { Vector }
 import ../putty/shape { Shape }
 import ../rules/dice { Die }
 import ../rules/game { Shapes }
-import ../rules/shelf { DiceSet, Figures, Name }
+import ../rules/shelf { DiceSet, Figures, Name, Refusal }
 
 // The points of each die, in the order of `Die.all`.
 type Dice = [List<Vector>; 3]
@@ -13,7 +13,9 @@ type Dice = [List<Vector>; 3]
 data StoredSet { name: Name, dice: Dice, figures: Figures? = none }
 StoredSet is Json { is_saved = true }
 
-pub type Flaw = unsound(Die)
+// A file has no figures, and no checksum either, since anyone may write one.
+data SetFile { name: Text = "", dice: Dice }
+SetFile is Json { is_saved = true }
 
 fn dice_of(shapes: Shapes) -> Dice { [shapes[0].points, shapes[1].points, shapes[2].points] }
 
@@ -23,7 +25,7 @@ fn shapes_of(dice: Dice) -> Shapes {
 }
 
 fn shape_of(dice: Dice, die: Die) -> Frozen<Shape> {
-  Frozen.of(Shape.restored(dice[Int(die)]) else fail Flaw.unsound(die))
+  Frozen.of(Shape.restored(dice[Int(die)]) else fail Refusal.unsound(die))
 }
 
 // What's stored begins with a checksum, since a changed digit often leaves a die that's sound.
@@ -42,6 +44,16 @@ pub fn stored_set(set: DiceSet) -> Text {
 // This is none if the set is damaged.
 pub fn set_in(stored: Str) -> DiceSet? {
   found = try json.try_decode<StoredSet>(try unsealed(stored))
-  shapes = shapes_of(found.dice) catch Flaw(_) { return none }
+  shapes = shapes_of(found.dice) catch Refusal(_) { return none }
   DiceSet { name: found.name, shapes, figures: found.figures }
+}
+
+pub fn file_text(set: DiceSet) -> Text {
+  json.encode(SetFile { name: set.name, dice: dice_of(set.shapes) })
+}
+
+// The name that a file gives, which may not be allowed, and its shapes.
+pub fn contents_of_file(text: Str) -> (Text, Shapes) {
+  found = json.try_decode<SetFile>(text) else fail Refusal.not_a_set
+  (found.name, shapes_of(found.dice))
 }

@@ -25,3 +25,20 @@ test "a stored die that isn't sound is damage, even under the right checksum" {
   for edit point in dice[each(0..3)] { point = point * 1.1 }
   expect set_in(sealed(json.encode(StoredSet { name: "Cubes", dice }))) is none
 }
+
+test "a file gives back exactly the dice that were saved, however it's spaced" {
+  set_time_limit(120s)
+  var rng = random.new(each(0..3))
+  set = DiceSet { name: "Gift", shapes: battered(edit rng) }
+  expect contents_of_file(json.pretty(file_text(set))) == ("Gift", set.shapes)
+}
+
+test "a file needs three dice with all their points, but no name" {
+  cube = json.encode(Shape.cube().points)
+  expect contents_of_file("\{\"dice\":[{cube},{cube},{cube}]}").0 == ""
+  for dice in ["", "{cube},{cube}", "{cube},{cube},{cube},{cube}"] {
+    expect contents_of_file("\{\"dice\":[{dice}]}") fails Refusal.not_a_set
+  }
+
+  expect contents_of_file("\{\"dice\":[{cube},[],{cube}]}") fails Refusal.unsound(:honey)
+}

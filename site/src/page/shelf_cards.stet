@@ -1,6 +1,7 @@
 // The shelf, with a card for each set that's on it.
 import browser
 import icons { Icon }
+import uploads
 import widgets/dialog
 import widgets/toasts
 import ../rules/dice { Die }
@@ -9,6 +10,7 @@ import ./arrow { BriefScore }
 import ./circle { headline }
 import ./portrait { Snapshot }
 import ./session
+import ./set_text { file_text }
 import ./shelving
 
 fn words_for(refusal: Refusal) -> Text {
@@ -20,6 +22,9 @@ fn words_for(refusal: Refusal) -> Text {
     :name_taken(name) => "Another set is already called “{name}”."
     :no_room => "This browser has no room to store that, so nothing has changed."
     :gone => "That set has been removed or damaged, so it can't be renamed."
+    :not_a_set => "That file isn't a set of dice, or isn't all there."
+    :unsound(die) =>
+      "That file can't be used, since its {die.label} isn't a shape that the putty can take."
   }
 }
 
@@ -66,6 +71,15 @@ view Keeper() {
     toasts.show("Kept “{kept}”.", kind: :success)
   }
 
+  action open(file: File) {
+    queue if running
+
+    text = await Files.read_text(file) else return @notice.say(words_for(:not_a_set))
+    opened = shelving.open(text) catch Refusal(refusal) { return @notice.say(words_for(refusal)) }
+    @notice = Notice {}
+    toasts.show("Put “{opened}” on the shelf.", kind: :success)
+  }
+
   <form class="row" on.submit={keep()}>
     <label for="new-name">"Name for these dice"</label>
     <input
@@ -76,6 +90,9 @@ view Keeper() {
       on.focus={if @typed is none { select_all(event) }}
     />
     <button class="primary"><Icon name={icons.archive}/>"Keep"</button>
+    <uploads.FileButton multiple={false} on.files={for file in value { open(file) }}>
+      <Icon name={icons.folder_open}/>"Open a file"
+    </uploads.FileButton>
   </form>
   <Alert notice={@notice}/>
 }
@@ -151,6 +168,8 @@ view Card(id: Str, set: DiceSet, on.rename) {
     if session.take_down(set.shapes) { toasts.show("Took down “{set.name}”.") }
   }
 
+  fn save() { Files.download(File([file_text(set)], "{set.name}.json")) }
+
   <li class.current={@is_current}>
     <h3>{set.name}</h3>
     <Snapshot shapes={set.shapes} label="The dice of {set.name}"/>
@@ -165,6 +184,9 @@ view Card(id: Str, set: DiceSet, on.rename) {
     <footer>
       <button class="small" aria-label="Take down {set.name}" on.click={take_down()}>
         "Take down"
+      </button>
+      <button class="small ghost" aria-label="Save {set.name} as a file" on.click={save()}>
+        "Save"
       </button>
       <button class="small ghost" aria-label="Rename {set.name}" on.click={on.rename()}>
         "Rename"

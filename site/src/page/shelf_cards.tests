@@ -1,8 +1,12 @@
+import json
+import random
 import test_tabs { BrowserTab, TestColor, becomes_true, css, role, wait }
 import ../helpers {
-  bouts, dice_text, figures, keep, marked, names, odds, open_slowly, pat, records, refusal, remove,
-  rename, verdict, wait_for_the_copies,
+  battered, bouts, dice_text, figures, keep, marked, names, odds, open_file, open_slowly, pat,
+  records, refusal, remove, rename, verdict, wait_for_the_copies,
 }
+import ../putty/mesh { Vector }
+import ../putty/shape { Shape }
 
 with test_tabs
 
@@ -162,9 +166,11 @@ test "a set that's kept once the copies are in has their figures, and its pictur
   keep(tab, " Flat Coral ")
   expect marked(tab) == ["Flat Coral"] and figures(tab) == measured
   expect measured[0] == "Honey beats both"
+
+  // In 60,000 throws these are 60.7, 55.8 and 87.5, and 4,000 have a standard deviation of 0.8.
   arrows = [(61, "Honey beats Coral"), (56, "Honey beats Sky"), (88, "Sky beats Coral")]
   for at, (share, words) in arrows {
-    expect [-2, -1, 0, 1, 2].any(luck => measured[at + 1] == "{share + luck}% {words}")
+    expect [-3, -2, -1, 0, 1, 2, 3].any(luck => measured[at + 1] == "{share + luck}% {words}")
   }
 
   picture = picture_of(tab, "Flat Coral")
@@ -245,4 +251,92 @@ test "a set can be kept, taken down, renamed and removed by keyboard" {
   expect tab.is_visible("Remove “Ab”?")
   tab.press_in(css("dialog button", text: "Remove"), "enter")
   expect names(tab) == ["a"] and tab.is_focused(css("#shelf")) and tab.is_enabled("Cubes again")
+}
+
+test "a friend who opens a set's file gets exactly its dice, and measures them afresh" {
+  set_time_limit(240s)
+  sender = open_slowly()
+  kept = keep_flat_coral(sender)
+  sender.click("Save Flat Coral as a file")
+  [file] = sender.downloads() else panic("one was saved")
+  expect file.name == "Flat Coral.json"
+  sender.close()
+
+  friend = open_slowly("friend")
+  wait(500ms)
+  boast = `"figures":{"standing":"reversed","duels":[{"wins":9},{"wins":9},{"wins":9}]},"dice":`
+  open_file(friend, file.text().replace(`"dice":`, boast))
+  expect names(friend) == ["Flat Coral"] and figures(friend) == ["not measured yet"]
+  expect friend.is_disabled("Cubes again") and bouts(friend).all(count => count > 400)
+  open_file(friend, file.body)
+  expect refusal(friend) == "Those dice are already on the shelf, as “Flat Coral”."
+  friend.click("Take down Flat Coral")
+  expect dice_text(friend) == kept and friend.is_visible("0 of 5 solved")
+  wait_for_the_copies(friend)
+  expect figures(friend) == figures_of_page(friend)
+  expect friend.texts(css(".solved h3")) == ["Kingmaker (solved)"]
+
+  stranger = open_slowly("stranger")
+  keep(stranger, "Flat Coral")
+  open_file(stranger, file.body)
+  expect names(stranger) == ["Set 1", "Flat Coral"]
+}
+
+fn file_with(dice: [List<Vector>]) -> Text {
+  "\{\"name\":\"Gift\",\"dice\":{json.encode(dice.list())}}"
+}
+
+test "a file that isn't a set, or has an unsound die, is refused whole" {
+  set_time_limit(120s)
+  tab = open_slowly()
+  _ = keep_flat_coral(tab)
+  cube = Shape.cube().points
+  whole = file_with([cube, cube, cube])
+  picture: List<u8> = [0x89, 'P', 'N', 'G', 13, 10, 26, 10, 0, 0, 0, 13]
+  for bytes in [List<u8>(), picture, whole.bytes[..whole.size / 2].list()] {
+    open_file(tab, bytes)
+    expect refusal(tab) == "That file isn't a set of dice, or isn't all there."
+  }
+
+  crushed = cube.map(point => if point.z > 0.8 {
+    Vector { x: point.x * 0.1, y: point.y * 0.1, z: point.z }
+  } else {
+    point
+  })
+
+  open_file(tab, file_with([cube, cube, crushed]))
+  expect refusal(tab)
+    == "That file can't be used, since its Sky isn't a shape that the putty can take."
+  open_file(tab, file_with([cube, cube.map(point => point * 1.1), cube]))
+  expect refusal(tab).contains("its Honey isn't a shape")
+  expect names(tab) == ["Flat Coral"] and tab.is_disabled("Cubes again")
+
+  open_file(tab, whole)
+  expect names(tab) == ["Gift", "Flat Coral"] and refusal(tab) == ""
+}
+
+test "a full shelf refuses Keep and Open, drops nothing, and moves neither the circle nor the tray" {
+  set_time_limit(240s)
+  tab = open_slowly()
+  tab.resize(each(1280, 390), 800)
+  (origin, before) = (tab.bounding_box(css("main")), tab.bounding_boxes(css(".circle, .tray")))
+  var rng = random.new(1), expected = List<Text>()
+  for number in 1..=13 {
+    open_file(tab, file_text(DiceSet { name: "No. {number}", shapes: battered(edit rng) }))
+    if number <= 12 { expected.insert(0, "No. {number}") }
+  }
+
+  expect refusal(tab) == "The shelf is full, with 12 sets. Remove one first."
+  tab.reload()
+  keep(tab, "Cubes")
+  expect refusal(tab).contains("full") and names(tab) == expected
+  scrolled = origin.y - tab.bounding_box(css("main")).y
+  for at, box in tab.bounding_boxes(css(".circle, .tray")) {
+    expect (box.y + scrolled).is_near(before[at].y, 0.01)
+  }
+
+  expect not tab.overflows_horizontally(css("html"))
+  remove(tab, expected.remove(5))
+  tab.click("Keep")
+  expect names(tab)[0] == "Cubes" and names(tab)[1..] == expected
 }

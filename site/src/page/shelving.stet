@@ -3,10 +3,10 @@
 import page
 import storage
 import widgets/toasts
-import ../rules/shelf { DiceSet, Place, Refusal, new_set, renamed }
+import ../rules/shelf { DiceSet, Place, Refusal, new_set, opened_set, renamed }
 import ../rules/standing { is_complete }
 import ./session
-import ./set_text { set_in, stored_set }
+import ./set_text { contents_of_file, set_in, stored_set }
 
 // A set's key is "set/NUMBER/UUID", where a newer set has a higher number.
 const prefix = "set/"
@@ -51,6 +51,15 @@ fn add(set: DiceSet) {
 pub fn keep(typed: Str) -> Text {
   look_again()
   set = new_set(@places, typed, session.game.shapes)
+  add(set)
+  set.name
+}
+
+// Puts the set that's in a file's text on the shelf, and returns the name that it got.
+pub fn open(text: Str) -> Text {
+  (given, shapes) = contents_of_file(text)
+  look_again()
+  set = opened_set(@places, given, shapes)
   add(set)
   set.name
 }

@@ -27,6 +27,8 @@ pub type Refusal =
   | name_taken(name: Text)
   | no_room
   | gone
+  | not_a_set
+  | unsound(Die)
 
 spec fn Place.has_shapes(self, shapes: Shapes) -> Bool {
   @set is some(set) and set.shapes == shapes
@@ -63,10 +65,20 @@ fn name_from(shelf: [Place], typed: Str, id: Str? = none) -> Name {
   name
 }
 
-pub fn suggested_name(shelf: [Place]) -> Text {
+pub fn suggested_name(shelf: [Place]) -> Name {
+  claim every place in shelf { not place.has_name(result) }
+
   var number = 1
   while shelf.any(place => place.has_name("Set {number}")) { number += 1 }
   "Set {number}"
+}
+
+fn check_room(shelf: [Place], shapes: Shapes) {
+  for place in shelf {
+    if place.set is some(set) and set.shapes == shapes { fail Refusal.already_kept(set.name) }
+  }
+
+  if shelf.size >= most_sets { fail Refusal.full }
 }
 
 pub fn new_set(shelf: [Place], typed: Str, shapes: Shapes) -> DiceSet {
@@ -77,12 +89,22 @@ pub fn new_set(shelf: [Place], typed: Str, shapes: Shapes) -> DiceSet {
       and result.figures is none
   }
 
-  for place in shelf {
-    if place.set is some(set) and set.shapes == shapes { fail Refusal.already_kept(set.name) }
+  check_room(shelf, shapes)
+  DiceSet { name: name_from(shelf, typed), shapes }
+}
+
+// A set from a file is never refused for its name.
+pub fn opened_set(shelf: [Place], given: Str, shapes: Shapes) -> DiceSet {
+  claim succeeds == would_take(shelf, shapes)
+  claim if succeeds { identical(result.shapes, shapes) and result.figures is none }
+  claim if succeeds { is_allowed(shelf, result.name, none) }
+  claim if succeeds and is_allowed(shelf, unicode.trim(given), none) {
+    result.name == unicode.trim(given)
   }
 
-  if shelf.size >= most_sets { fail Refusal.full }
-  DiceSet { name: name_from(shelf, typed), shapes }
+  check_room(shelf, shapes)
+  name = name_from(shelf, given) catch Refusal(_) { suggested_name(shelf) }
+  DiceSet { name, shapes }
 }
 
 // `set` is the one at `id`.

@@ -59,3 +59,9 @@ test "the shelf holds 12, of which a damaged set is one" {
   shelf.push(Place { id: "11", set: none })
   expect new_set(shelf, "Thirteenth", coral_after(0)) fails Refusal.full
 }
+
+test "a file's name is trimmed, and gives way to the suggestion if it's taken or isn't allowed" {
+  (shelf, cubes) = (shelf_of(["Flat Coral", "Set 1"]), coral_after(0))
+  expect opened_set(shelf, " Gift ", cubes).name == "Gift"
+  expect opened_set(shelf, each("FLAT CORAL", "", " ", "x".repeat(41)), cubes).name == "Set 2"
+}
