@@ -205,6 +205,7 @@ main > header p { color: var(--muted-foreground) }
 .puzzles h3 { display: flex; align-items: center; gap: 0.4em; margin: 0; font-size: 0.95rem; font-weight: 800 }
 .puzzles .solved h3 { color: light-dark(#1c6a3f, #8fdcae) }
 .puzzles p { margin: 0.2rem 0 }
+.puzzles button { margin: 0.15rem 0 0.3rem }
 .puzzles details { margin: 0; padding: 0; border: 0; color: var(--muted-foreground) }
 .puzzles summary { justify-content: start; width: fit-content; padding: 0; font-weight: 400 }
 

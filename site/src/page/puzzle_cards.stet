@@ -3,25 +3,44 @@ import icons { Icon }
 import json { Json }
 import storage
 import widgets/toasts
+import ../rules/game { Shapes }
 import ../rules/puzzles { Puzzle }
 import ./session
+import ./shelving
+import ./solutions
 
 data Solved { names: List<Text> = [] }
 Solved is Json
 
 pub view Puzzles() {
   live saved = storage.slot("solved", Solved {})
-  live solved = Puzzle.all.filter(puzzle => @saved.value.names.has(puzzle.name))
+  live ticked = Puzzle.all.filter(puzzle => @saved.value.names.has(puzzle.name))
+
+  // A crash can lose a tick and spare its solution.
+  live solved = Puzzle.all.filter(puzzle => @ticked.has(puzzle) or solutions.of(puzzle) is not none)
   live solved_now = Puzzle.all.filter(puzzle => puzzle.is_solved_by(session.game))
 
   task celebrate {
     restart on @solved_now
 
     for puzzle in @solved_now {
-      if @solved.has(puzzle) { continue }
+      if @ticked.has(puzzle) { continue }
       name = puzzle.name
       @saved.change(it => it.names.push(name))
       toasts.show("You solved {puzzle.title}!", kind: :success)
+    }
+  }
+
+  // This tries again when the shelf changes, since removing a set makes room.
+  task keep_solutions {
+    restart on @solved_now, shelving.places.size
+
+    for puzzle in @solved_now {
+      if solutions.offer(puzzle, session.game.shapes) { continue }
+      toasts.show(
+        "This browser has no room to keep the dice that solved {puzzle.title}.",
+        kind: :error,
+      )
     }
   }
 
@@ -34,6 +53,12 @@ pub view Puzzles() {
 }
 
 view Card(puzzle: Puzzle, is_solved: Bool) {
+  live solution = solutions.of(puzzle)
+
+  fn show(shapes: Shapes) {
+    if session.take_down(shapes) { toasts.show("Took down your solution to {puzzle.title}.") }
+  }
+
   <li class.solved={is_solved}>
     <h3>
       <Icon name={if is_solved { icons.circle_check } else { icons.circle_dashed }}/>
@@ -41,6 +66,11 @@ view Card(puzzle: Puzzle, is_solved: Bool) {
       if is_solved { <span class="sr-only">"(solved)"</span> }
     </h3>
     <p>{puzzle.goal}</p>
+    if @solution is some(shapes) {
+      <button class="small" aria-label="Show my solution to {puzzle.title}" on.click={show(shapes)}>
+        "Show my solution"
+      </button>
+    }
     <details>
       <summary aria-label="Hint for {puzzle.title}">"Hint"</summary>
       {puzzle.hint()}

@@ -13,6 +13,9 @@ type Dice = [List<Vector>; 3]
 data StoredSet { name: Name, dice: Dice, figures: Figures? = none }
 StoredSet is Json { is_saved = true }
 
+data StoredSolution { dice: Dice }
+StoredSolution is Json { is_saved = true }
+
 // A file has no figures, and no checksum either, since anyone may write one.
 data SetFile { name: Text = "", dice: Dice }
 SetFile is Json { is_saved = true }
@@ -46,6 +49,16 @@ pub fn set_in(stored: Str) -> DiceSet? {
   found = try json.try_decode<StoredSet>(try unsealed(stored))
   shapes = shapes_of(found.dice) catch Refusal(_) { return none }
   DiceSet { name: found.name, shapes, figures: found.figures }
+}
+
+pub fn stored_solution(shapes: Shapes) -> Text {
+  sealed(json.encode(StoredSolution { dice: dice_of(shapes) }))
+}
+
+// This is none if the solution is damaged.
+pub fn solution_in(stored: Str) -> Shapes? {
+  found = try json.try_decode<StoredSolution>(try unsealed(stored))
+  shapes_of(found.dice) catch Refusal(_) { return none }
 }
 
 pub fn file_text(set: DiceSet) -> Text {

@@ -318,7 +318,8 @@ test "a file that isn't a set, or has an unsound die, is refused whole" {
 test "a full shelf refuses Keep and Open, drops nothing, and moves neither the circle nor the tray" {
   set_time_limit(240s)
   tab = open_slowly()
-  tab.resize(each(1280, 390), 800)
+  width = each(1280, 390)
+  tab.resize(width, 800)
   (origin, before) = (tab.bounding_box(css("main")), tab.bounding_boxes(css(".circle, .tray")))
   var rng = random.new(1), expected = List<Text>()
   for number in 1..=13 {
@@ -328,7 +329,7 @@ test "a full shelf refuses Keep and Open, drops nothing, and moves neither the c
 
   expect refusal(tab) == "The shelf is full, with 12 sets. Remove one first."
   tab.reload()
-  keep(tab, "Cubes")
+  keep(tab, "One more")
   expect refusal(tab).contains("full") and names(tab) == expected
   scrolled = origin.y - tab.bounding_box(css("main")).y
   for at, box in tab.bounding_boxes(css(".circle, .tray")) {
@@ -336,7 +337,15 @@ test "a full shelf refuses Keep and Open, drops nothing, and moves neither the c
   }
 
   expect not tab.overflows_horizontally(css("html"))
+
+  // A solution isn't among the 12.
+  if width == 1280 {
+    pat(tab, "Coral's 2s", 10)
+    wait_for_the_copies(tab)
+    expect tab.is_visible("Show my solution to Kingmaker") and names(tab) == expected
+  }
+
   remove(tab, expected.remove(5))
   tab.click("Keep")
-  expect names(tab)[0] == "Cubes" and names(tab)[1..] == expected
+  expect names(tab)[0] == "One more" and names(tab)[1..] == expected
 }
