@@ -210,7 +210,8 @@ main > header p { color: var(--muted-foreground) }
 .puzzles summary { justify-content: start; width: fit-content; padding: 0; font-weight: 400 }
 
 .shelf { margin-top: 0.75rem }
-.shelf > form { display: flex; flex-wrap: wrap; gap: 0.35rem 0.5rem; max-width: 38rem }
+.shelf > form { align-items: center; gap: 0.35rem 0.5rem; max-width: 40rem }
+.shelf > form label { flex: none }
 .shelf > form input { flex: 1; width: auto; min-width: 0 }
 .shelf > p { margin: 0.5rem 0 0 }
 .refusal { color: light-dark(#b3261e, #ff998b); font-weight: 600 }
@@ -229,7 +230,8 @@ main > header p { color: var(--muted-foreground) }
 .shelf li > * { margin: 0 }
 .shelf h3 { font-size: 0.95rem; font-weight: 800; white-space: pre-wrap }
 .shelf canvas { align-self: center; width: min(100%, 15.75rem) }
-.shelf li > footer { display: flex; flex-wrap: wrap; gap: 0.25rem; margin-top: auto; padding-top: 0.25rem }
+.shelf li > footer { display: flex; flex-wrap: wrap; margin-top: auto; padding-top: 0.25rem }
+.shelf li button { padding-inline: 0.5rem }
 .figures { min-height: 4lh; font-variant-numeric: tabular-nums }
 .figures p { margin: 0 }
 .figures .headline { font-weight: 700 }
