@@ -33,9 +33,11 @@ main > header p { color: var(--muted-foreground) }
 .tools { position: relative; z-index: 1 }
 .tools p { min-height: 2lh; margin: 0.5rem 0 0 }
 
-/* The circle is laid out on a grid of 660 by 620, which --unit scales to fit. */
+/* The circle is laid out on a grid of 660 by 620, which --unit scales to fit. Coral and its scores
+   are raised by --lift, to make room for the verdict. */
 .molding { container-type: inline-size }
-.circle { --unit: calc(100cqw / 660); position: relative; aspect-ratio: 660 / 620 }
+.circle { --unit: calc(100cqw / 660); --lift: 0.75rem; position: relative; margin-top: var(--lift); aspect-ratio: 660 / 620 }
+.seat.coral, .circle .score:not(.after-honey) { margin-top: calc(-1 * var(--lift)) }
 
 /* A seat isn't centered by translate, which would keep its odds under the next seat's die. */
 .seat {
@@ -95,9 +97,10 @@ main > header p { color: var(--muted-foreground) }
 .score span { font-weight: 600 }
 .score small, .verdict small { color: var(--muted-foreground); font-size: 0.92em }
 
-.verdict { --x: 330; --y: 385; gap: 0.45em; width: calc(156 * var(--unit)) }
-.verdict h2 { display: grid; align-items: end; min-height: 2.2em; margin: 0; font-size: 1.55em; font-weight: 800; line-height: 1.1 }
-.verdict progress { width: 70%; height: 4px }
+/* Two slabs all but meet, so the verdict stands in the gap above them, with its foot at --y. */
+.verdict { --x: 330; --y: 332; gap: 0.3em; translate: -50% -100%; white-space: nowrap }
+.verdict h2 { margin: 0; font-size: 1.55em; font-weight: 800; line-height: 1.1; white-space: nowrap }
+.verdict progress { width: calc(110 * var(--unit)); height: 4px }
 
 .odds {
   position: absolute;
@@ -111,6 +114,9 @@ main > header p { color: var(--muted-foreground) }
   font-size: max(11px, 13 * var(--unit));
   font-variant-numeric: tabular-nums;
 }
+
+/* These leave room for a slab that stands on its edge. */
+:is(.honey, .sky) > .odds { top: 96% }
 
 .odds h3 { grid-column: 1 / -1; justify-self: center; margin: 0; color: var(--putty-text); font-size: 1.1em; font-weight: 800; text-align: center; white-space: nowrap }
 .odds h3 small { color: var(--muted-foreground); font-size: 0.85em; font-weight: 400 }
@@ -140,9 +146,9 @@ main > header p { color: var(--muted-foreground) }
    phone the words nearly touch, so the patches are close-cut and the odds are uppermost. */
 .score, .verdict { z-index: 1 }
 .odds { z-index: 2 }
-.score > *, .odds h3 { position: relative }
+.score > *, .verdict > *, .odds h3 { position: relative }
 
-:is(.score > *, .verdict, .odds, .odds h3)::before {
+:is(.score > *, .verdict h2, .verdict small, .odds, .odds h3)::before {
   content: "";
   position: absolute;
   inset: -0.12em calc(-4 * var(--unit));
@@ -265,9 +271,10 @@ main > header p { color: var(--muted-foreground) }
   .shelf > form label { width: 100% }
 }
 
-/* Text stops shrinking before the circle does, so a narrow one needs more room under it. */
+/* Text stops shrinking before the circle does, so a narrow one needs more room in it and under it. */
 @container (max-width: 30rem) {
-  .circle { margin-bottom: 1.5rem }
+  .circle { --lift: calc(102px - 93 * var(--unit)); margin-bottom: 1.5rem }
+  .circle > svg > :nth-child(odd) { translate: 0 -70px }
   .odds { width: calc(164 * var(--unit)) }
   .tools .row { flex-wrap: nowrap; gap: 0 }
   .tools button { padding-inline: 0.5rem; font-size: 0.85rem }
@@ -276,7 +283,7 @@ main > header p { color: var(--muted-foreground) }
   .score.after-coral { --x: 566; --y: 140 }
   .score.after-sky { --x: 94; --y: 140 }
   .score.after-honey { --y: 600 }
-  .verdict { --y: 410 }
+  .verdict { --y: 312 }
   .verdict h2 { font-size: 1.25em }
 }
 

@@ -1,6 +1,7 @@
 #!/usr/bin/env node
 // Checks that no die spoils a word around the circle: each has to look just the same with the dice
-// as without them. This drives Chromium itself, since a page test can only read a canvas's pixels.
+// as without them. It also checks that the words' paper takes no bite out of a flat Honey or Sky.
+// This drives Chromium itself, since a page test can only read a canvas's pixels.
 import { spawn } from "node:child_process";
 import { mkdtempSync, readFileSync, rmSync } from "node:fs";
 import { createServer } from "node:http";
@@ -69,14 +70,17 @@ function resize(width) {
   return send("Emulation.setDeviceMetricsOverride", { width, height: 1200, deviceScaleFactor: 1, mobile: false });
 }
 
-// Drags the middle of a die's top face down by this many pixels.
-async function dragTop(die, down) {
+// Drags a spot in a die's close-up, which is given as if that were 290 pixels wide.
+async function drag(die, spot, right, down) {
   const box = await inPage(die => document.querySelector(`.${die} canvas`).getBoundingClientRect().toJSON(), die);
-  const [x, y] = [box.x + box.width / 2, box.y + (box.height * 95) / 290];
-  for (const [type, moved] of [["mousePressed", 0], ["mouseMoved", down], ["mouseReleased", down]]) {
-    await send("Input.dispatchMouseEvent", { type, x, y: y + moved, button: "left", buttons: 1, clickCount: 1 });
+  const [x, y] = [box.x + (box.width * spot[0]) / 290, box.y + (box.height * spot[1]) / 290];
+  for (const [type, moved] of [["mousePressed", 0], ["mouseMoved", 1], ["mouseReleased", 1]]) {
+    const place = { x: x + right * moved, y: y + down * moved };
+    await send("Input.dispatchMouseEvent", { type, ...place, button: "left", buttons: 1, clickCount: 1 });
   }
 }
+
+const [top, left, right, beside] = [[145, 95], [125, 170], [190, 165], [145, 12]];
 
 async function pictureWithDiceAt(opacity) {
   await inPage(opacity => {
@@ -86,17 +90,44 @@ async function pictureWithDiceAt(opacity) {
   return (await send("Page.captureScreenshot")).data;
 }
 
-// This runs in the page. It gives each line of each piece of text around the circle, and whether
-// two pictures of the page differ there.
-async function compareWords(...pictures) {
-  const pens = await Promise.all(pictures.map(async picture => {
+async function pictureWithWords(selector, visibility) {
+  await inPage((selector, visibility) => {
+    for (const words of document.querySelectorAll(selector)) words.style.visibility = visibility;
+  }, selector, visibility);
+
+  return (await send("Page.captureScreenshot")).data;
+}
+
+// This runs in the page, and leaves two pictures of it in `pens`, for one of the next two functions.
+async function loadPictures(...pictures) {
+  window.pens = await Promise.all(pictures.map(async picture => {
     const bytes = Uint8Array.from(atob(picture), letter => letter.charCodeAt(0));
     const image = await createImageBitmap(new Blob([bytes]));
     const pen = new OffscreenCanvas(image.width, image.height).getContext("2d");
     pen.drawImage(image, 0, 0);
     return pen;
   }));
+}
 
+// How many pixels of the page a die covers, and in how many of those the two pictures differ.
+function comparePutty(die) {
+  const canvas = document.querySelector(`.${die} canvas`), box = canvas.getBoundingClientRect();
+  const { width, height } = pens[0].canvas;
+  const mask = new OffscreenCanvas(width, height).getContext("2d");
+  mask.drawImage(canvas, box.x, box.y, box.width, box.height);
+  const [putty, first, second] = [mask, ...pens].map(pen => pen.getImageData(0, 0, width, height).data);
+  let covered = 0, bitten = 0;
+  for (let at = 0; at < putty.length; at += 4) {
+    if (putty[at + 3] < 255) continue;
+    covered += 1;
+    if ([0, 1, 2].some(part => first[at + part] !== second[at + part])) bitten += 1;
+  }
+
+  return { covered, bitten };
+}
+
+// Each line of each piece of text around the circle, and whether the two pictures differ there.
+function compareWords() {
   const walker = document.createTreeWalker(document.querySelector(".molding"), NodeFilter.SHOW_TEXT);
   const words = [];
   while (walker.nextNode()) {
@@ -116,10 +147,22 @@ const faults = [];
 
 async function check(scene, width) {
   await resize(width);
-  const words = await inPage(compareWords, await pictureWithDiceAt(0), await pictureWithDiceAt(1));
+  await inPage(loadPictures, await pictureWithDiceAt(0), await pictureWithDiceAt(1));
+  const words = await inPage(compareWords);
   const spoiled = words.filter(word => word.differs).map(word => word.text);
   if (words.length < 35) faults.push(`${scene}, at ${width}: only ${words.length} words were found`);
   if (spoiled.length > 0) faults.push(`${scene}, at ${width}: putty spoils ${JSON.stringify(spoiled)}`);
+}
+
+async function checkWhole(scene, words = ".verdict, .score, .odds") {
+  for (const width of [390, 1280]) {
+    await resize(width);
+    await inPage(loadPictures, await pictureWithWords(words, "hidden"), await pictureWithWords(words, ""));
+    for (const die of ["honey", "sky"]) {
+      const { covered, bitten } = await inPage(comparePutty, die);
+      if (covered < 1000 || bitten > 0) faults.push(`${scene}, at ${width}: ${bitten} of ${die}'s ${covered} pixels are hidden`);
+    }
+  }
 }
 
 const { targetId } = await send("Target.createTarget", { url: "about:blank" });
@@ -128,11 +171,25 @@ await resize(1280);
 await send("Page.navigate", { url: `http://127.0.0.1:${server.address().port}/` });
 await waitForTheCopies();
 
-await dragTop("coral", -200);
-await dragTop("honey", 200);
-await dragTop("sky", 200);
+for (const [face, spot, across, down] of [["left", left, 200, -120], ["right", right, -200, -60]]) {
+  for (const die of ["honey", "sky"]) await drag(die, spot, across, down);
+  await waitForTheCopies();
+  await checkWhole(`Slabs pinched on the ${face}`);
+  await inPage(() => [...document.querySelectorAll("button")].find(it => it.innerText.includes("Cubes again")).click());
+}
+
+await drag("coral", top, 0, -200);
+await drag("honey", top, 0, 200);
+await drag("sky", top, 0, 200);
 await waitForTheCopies();
 for (const width of [1280, 390]) await check("A bar and two slabs", width);
+await checkWhole("Slabs pinched on top");
+
+// A slab that's turned may go behind its own name, but not behind the verdict.
+for (let turns = 1; turns <= 8; turns++) {
+  for (const die of ["honey", "sky"]) await drag(die, beside, 25, 40);
+  await checkWhole(`Slabs turned ${turns} times`, ".verdict");
+}
 
 // No shape, however it's turned, can cover more than the whole of its canvas.
 await inPage(() => {
