@@ -2,85 +2,7 @@
 // Checks that no die spoils a word around the circle: each has to look just the same with the dice
 // as without them. It also checks that the words' paper takes no bite out of a flat Honey or Sky.
 // This drives Chromium itself, since a page test can only read a canvas's pixels.
-import { spawn } from "node:child_process";
-import { mkdtempSync, readFileSync, rmSync } from "node:fs";
-import { createServer } from "node:http";
-import { tmpdir } from "node:os";
-import { extname, join } from "node:path";
-
-const { SITE, CHROME_PATH, CHROME, STET_NO_BROWSER_SANDBOX } = process.env;
-const types = { ".html": "text/html", ".js": "text/javascript", ".wasm": "application/wasm" };
-const server = createServer((request, response) => {
-  const path = join(SITE, request.url === "/" ? "index.html" : request.url);
-  try {
-    const body = readFileSync(path);
-    response.writeHead(200, { "content-type": types[extname(path)] ?? "text/plain" }).end(body);
-  } catch {
-    response.writeHead(404).end();
-  }
-}).listen(0, "127.0.0.1");
-
-const profile = mkdtempSync(join(tmpdir(), "words-"));
-const flags = ["--headless", "--hide-scrollbars", "--remote-debugging-pipe", `--user-data-dir=${profile}`];
-if (STET_NO_BROWSER_SANDBOX === "1") flags.push("--no-sandbox");
-const chromium = spawn(CHROME_PATH ?? CHROME ?? "chromium", flags, {
-  stdio: ["ignore", "ignore", "ignore", "pipe", "pipe"],
-  timeout: 300_000,
-});
-
-// The script ends when Chromium does, and has failed unless it got to its last line.
-process.exitCode = 1;
-chromium.on("close", () => {
-  server.close();
-  rmSync(profile, { recursive: true, force: true, maxRetries: 5 });
-});
-
-const waiting = new Map();
-let unread = "", sessionId;
-chromium.stdio[4].setEncoding("utf8").on("data", chunk => {
-  const messages = (unread + chunk).split("\0");
-  unread = messages.pop();
-  for (const text of messages) {
-    const message = JSON.parse(text);
-    waiting.get(message.id)?.(message);
-  }
-});
-
-async function send(method, params = {}) {
-  const id = waiting.size + 1;
-  chromium.stdio[3].write(JSON.stringify({ id, method, params, sessionId }) + "\0");
-  const { result, error } = await new Promise(resolve => waiting.set(id, resolve));
-  if (error || result.exceptionDetails) throw new Error(JSON.stringify(error ?? result));
-  return result;
-}
-
-// Calls a function in the page.
-async function inPage(work, ...args) {
-  const expression = `(${work})(...${JSON.stringify(args)})`;
-  return (await send("Runtime.evaluate", { expression, awaitPromise: true, returnByValue: true })).result.value;
-}
-
-async function waitForTheCopies() {
-  while (!(await inPage(() => document.body?.innerText.includes("4,000 throws of copies")))) {
-    await new Promise(resolve => setTimeout(resolve, 200));
-  }
-}
-
-function resize(width) {
-  return send("Emulation.setDeviceMetricsOverride", { width, height: 1200, deviceScaleFactor: 1, mobile: false });
-}
-
-// Drags a spot in a die's close-up, which is given as if that were 290 pixels wide.
-async function drag(die, spot, right, down) {
-  const box = await inPage(die => document.querySelector(`.${die} canvas`).getBoundingClientRect().toJSON(), die);
-  const [x, y] = [box.x + (box.width * spot[0]) / 290, box.y + (box.height * spot[1]) / 290];
-  for (const [type, moved] of [["mousePressed", 0], ["mouseMoved", 1], ["mouseReleased", 1]]) {
-    const place = { x: x + right * moved, y: y + down * moved };
-    await send("Input.dispatchMouseEvent", { type, ...place, button: "left", buttons: 1, clickCount: 1 });
-  }
-}
-
-const [top, left, right, beside] = [[145, 95], [125, 170], [190, 165], [145, 12]];
+import { beside, drag, finish, inPage, left, resize, right, send, top, waitForTheCopies } from "./support/chromium.mjs";
 
 async function pictureWithDiceAt(opacity) {
   await inPage(opacity => {
@@ -165,10 +87,6 @@ async function checkWhole(scene, words = ".verdict, .score, .odds") {
   }
 }
 
-const { targetId } = await send("Target.createTarget", { url: "about:blank" });
-({ sessionId } = await send("Target.attachToTarget", { targetId, flatten: true }));
-await resize(1280);
-await send("Page.navigate", { url: `http://127.0.0.1:${server.address().port}/` });
 await waitForTheCopies();
 
 for (const [face, spot, across, down] of [["left", left, 200, -120], ["right", right, -200, -60]]) {
@@ -198,6 +116,4 @@ await inPage(() => {
 
 for (const width of [320, 390, 500, 600, 900, 1280, 1600]) await check("Dice that fill their canvases", width);
 
-for (const fault of faults) console.error(fault);
-chromium.kill();
-process.exitCode = faults.length > 0 ? 1 : 0;
+finish(faults);
