@@ -139,3 +139,9 @@ pub fn marked(tab: BrowserTab) -> List<Text> { tab.texts(css(".shelf li:has(.bad
 pub fn figures(tab: BrowserTab) -> List<Text> { tab.texts(css(".figures p")) }
 pub fn refusal(tab: BrowserTab) -> Text { tab.texts(css(".refusal[role=alert]")).join("") }
 pub fn records(tab: BrowserTab) -> List<Text> { tab.texts(css(".results .record")) }
+
+// The headline and the arrows that are around the circle, as a set's card would give them.
+pub fn figures_of_page(tab: BrowserTab) -> List<Text> {
+  (shares, words) = (tab.texts(css(".score strong")), tab.texts(css(".score span")))
+  [verdict(tab), "{shares[0]} {words[0]}", "{shares[1]} {words[1]}", "{shares[2]} {words[2]}"]
+}

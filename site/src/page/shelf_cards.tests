@@ -2,8 +2,8 @@ import json
 import random
 import test_tabs { BrowserTab, TestColor, becomes_true, css, role, wait }
 import ../helpers {
-  battered, bouts, dice_text, figures, keep, marked, names, odds, open_file, open_slowly, pat,
-  records, refusal, remove, rename, verdict, wait_for_the_copies,
+  battered, bouts, dice_text, figures, figures_of_page, keep, marked, names, odds, open_file,
+  open_slowly, pat, records, refusal, remove, rename, wait_for_the_copies,
 }
 import ../putty/mesh { Vector }
 import ../putty/shape { Shape }
@@ -142,12 +142,6 @@ test "when the browser has no room, Keep says so, and no set shows or is renamed
   tab.click("Cancel")
   remove(tab, "Cubes")
   expect names(tab) == []
-}
-
-// The headline and the arrows that are around the circle, as a set's card would give them.
-fn figures_of_page(tab: BrowserTab) -> List<Text> {
-  (shares, words) = (tab.texts(css(".score strong")), tab.texts(css(".score span")))
-  [verdict(tab), "{shares[0]} {words[0]}", "{shares[1]} {words[1]}", "{shares[2]} {words[2]}"]
 }
 
 // The colors along the middle of a set's picture, from one edge to the other.

@@ -42,9 +42,13 @@ fn store(id: Str, set: DiceSet) {
   look_again()
 }
 
+// If the copies are in already, the figures are stored with the set. Were they to follow it,
+// another tab could hear of the set in between, and store figures of its own.
 fn add(set: DiceSet) {
+  var measured = set
+  _ = measured.measure(session.game)
   number = if @places.first() is some(newest) { number_in(newest.id) + 1 } else { 1 }
-  store("{prefix}{number}/{page.uuid()}", set)
+  store("{prefix}{number}/{page.uuid()}", measured)
 }
 
 // Returns the name that the dice were kept under.

@@ -1,6 +1,8 @@
 import random
-import test_tabs { css, wait }
-import ../helpers { dice_text, names, open_slowly, pat, refusal }
+import test_tabs { becomes_true, css, wait }
+import ../helpers {
+  dice_text, figures, figures_of_page, names, open_slowly, pat, refusal, wait_for_the_copies,
+}
 
 with test_tabs
 
@@ -68,4 +70,23 @@ test "a question about one set removes no other, whatever another tab does meanw
   helpers.keep(other, "Cubes")
   asker.click(css("dialog button", text: "Remove"))
   expect names(asker) == ["Cubes"] and names(other) == ["Cubes"]
+}
+
+test "two tabs that throw copies at the same time give a set one tab's figures, once" {
+  set_time_limit(300s)
+  tabs = [open_slowly(), open_slowly()]
+  helpers.keep(tabs[0], "Cubes")
+  expect becomes_true(20s, () => tabs.any(tab => figures(tab).size == 4))
+  first = tabs[0].stored_keys(:unsent).map(id => tabs[0].stored(:unsent, id))
+  for tab in tabs { wait_for_the_copies(tab) }
+  expect tabs[0].stored_keys(:unsent).map(id => tabs[0].stored(:unsent, id)) == first
+  expect figures(tabs[0]) == figures(tabs[1])
+    and tabs.any(tab => figures(tab) == figures_of_page(tab))
+
+  // Once the copies are in, the figures are those of the tab that keeps the set.
+  helpers.remove(tabs[0], "Cubes")
+  helpers.keep(tabs[1], "Cubes")
+  wait(10ms)
+  expect figures_of_page(tabs[0]) != figures_of_page(tabs[1])
+  expect tabs.all(tab => figures(tab) == figures_of_page(tabs[1]))
 }
