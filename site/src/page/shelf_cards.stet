@@ -28,6 +28,9 @@ fn words_for(refusal: Refusal) -> Text {
   }
 }
 
+// Why Keep or Open last refused.
+var latest = Notice {}
+
 pub view Shelf() {
   // The id of the set that's being renamed, and the name that it had.
   var renaming: (Text, Text)? = none
@@ -61,22 +64,21 @@ pub view Shelf() {
 view Keeper() {
   // Until something is typed, the field has the suggestion.
   var typed: Text? = none
-  var notice = Notice {}
 
   live name = @typed else suggested_name(shelving.places)
 
   fn keep() {
-    kept = shelving.keep(@name) catch Refusal(refusal) { return @notice.say(words_for(refusal)) }
-    (@typed, @notice) = (none, Notice {})
+    kept = shelving.keep(@name) catch Refusal(refusal) { return @latest.say(words_for(refusal)) }
+    (@typed, @latest) = (none, Notice {})
     toasts.show("Kept “{kept}”.", kind: :success)
   }
 
   action open(file: File) {
     queue if running
 
-    text = await Files.read_text(file) else return @notice.say(words_for(:not_a_set))
-    opened = shelving.open(text) catch Refusal(refusal) { return @notice.say(words_for(refusal)) }
-    @notice = Notice {}
+    text = await Files.read_text(file) else return @latest.say(words_for(:not_a_set))
+    opened = shelving.open(text) catch Refusal(refusal) { return @latest.say(words_for(refusal)) }
+    @latest = Notice {}
     toasts.show("Put “{opened}” on the shelf.", kind: :success)
   }
 
@@ -94,7 +96,7 @@ view Keeper() {
       <Icon name={icons.folder_open}/>"Open a file"
     </uploads.FileButton>
   </form>
-  <Alert notice={@notice}/>
+  <Alert notice={@latest}/>
 }
 
 view Renamer(id: Str, name: Str, on.close) {
@@ -154,6 +156,7 @@ action ask_to_remove(id: Text, title: Text) {
   }
 
   if shelving.remove(id) {
+    @latest = Notice {}
     toasts.show("Removed {title}.")
     Window.focus("shelf")
   } else {
@@ -172,6 +175,7 @@ view Card(id: Str, set: DiceSet, on.rename) {
 
   <li class.current={@is_current}>
     <h3>{set.name}</h3>
+    if @is_current { <p class="badge primary">"Current dice"</p> }
     <Snapshot shapes={set.shapes} label="The dice of {set.name}"/>
     <div class="figures">
       if set.figures is some(figures) {
@@ -199,7 +203,6 @@ view Card(id: Str, set: DiceSet, on.rename) {
         "Remove"
       </button>
     </footer>
-    if @is_current { <p class="badge primary">"Current dice"</p> }
   </li>
 }
 

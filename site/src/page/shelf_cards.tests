@@ -227,6 +227,8 @@ test "a set can be kept, taken down, renamed and removed by keyboard" {
   set_time_limit(120s)
   tab = open_slowly()
   _ = keep_flat_coral(tab)
+  tab.press_in("Open a file", "enter")
+  expect names(tab) == ["Flat Coral"]
   tab.focus("Name for these dice")
   for key in ["a", "enter"] { tab.press(key) }
   expect names(tab) == ["a", "Flat Coral"]
@@ -340,6 +342,7 @@ test "a full shelf refuses Keep and Open, drops nothing, and moves neither the c
   }
 
   remove(tab, expected.remove(5))
+  expect refusal(tab) == ""
   tab.click("Keep")
   expect names(tab)[0] == "One more" and names(tab)[1..] == expected
 }
