@@ -5,6 +5,7 @@ import ./page/circle { Circle }
 import ./page/handling { Tool }
 import ./page/puzzle_cards { Puzzles }
 import ./page/shelf_cards { Shelf }
+import ./page/shelving
 import ./page/table { Table }
 import ./page/tools { Tools }
 
@@ -12,6 +13,9 @@ const config = site.Config {
   base: "./",
   wasm: ["site/src/paint/sprite", "site/src/physics/copies"],
 }
+
+// Only the action that asks first removes a set.
+claim never uses shelving.remove except [shelf_cards.ask_to_remove]
 
 view Page() {
   var tool = Tool.pinch

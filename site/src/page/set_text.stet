@@ -24,6 +24,10 @@ fn dice_of(shapes: Shapes) -> Dice { [shapes[0].points, shapes[1].points, shapes
 
 // Each die has to pass the very check that a reload makes.
 fn shapes_of(dice: Dice) -> Shapes {
+  claim if succeeds {
+    every at in 0..3 { identical(result[at].value.points, dice[at]) }
+  }
+
   [shape_of(dice, :coral), shape_of(dice, :honey), shape_of(dice, :sky)]
 }
 

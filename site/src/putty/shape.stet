@@ -83,6 +83,8 @@ pub fn Shape.molded_from(points: [Vector]) -> Shape? {
 
 // Takes back a shape's points exactly as they were, if they're centered and have a cube's volume.
 pub fn Shape.restored(points: [Vector]) -> Shape? {
+  claim if result is some(whole) { identical(whole.points[..], points) }
+
   shape = try Shape.of(points)
   is_centered = center_of(points).length() < 1e-6
   if is_centered and volume_of(points).is_near(cube_volume, 1e-6) { shape } else { none }
