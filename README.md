@@ -64,13 +64,23 @@ The shelf and the solutions outlast a reload, and are the same in every tab. Und
 - Tested: after every event of every page test, a reload would bring back the dice that are on the page. Two tabs that take turns lose none of each other's work.
 
 **A kept set or solution comes back exactly as it was kept, and no set leaves the shelf unless you remove it.**
+- Proved: Keep's rule accepts exactly when the shelf has fewer than 12 sets, the shapes are new to it and the name is allowed, and then gives a set with those very shapes. Open's is the same, but ends up with an allowed name whatever the file's is. Renaming changes only the name, and measuring only the figures.
+- Proved: one action alone removes a set. That it waits for your yes is tested.
+- Tested: what's stored, and what's saved as a file, comes back point for point. A changed character in storage shows as damage, by a checksum. Names are compared ignoring case, and the suggestion is the lowest that's free.
+- Tested: the ticket's cases on the page, with two tabs, with no room, by keyboard and at a width of 390. A solution is the first dice that solved its puzzle. Refusals are alerts and the rest is told in toasts, though no screen reader has been tried.
+- Tested: twelve of the longest sets and room for five solutions fit in Chromium's storage, of which they take about two thirds. A full shelf moves neither the circle nor the tray, and molding neither reads nor redraws its sets.
+- A limit: a browser has no lock on this storage, so two tabs that write within a few milliseconds can't see each other. If it's the same set, the later write wins. If both keep a set, both stay, even past 12 or under one name.
 
 **No set or file can give a die other numbers, an unsound shape, or a tally made with another shape.** A set's figures never change, join the page's tallies or solve a puzzle.
+- Checked whenever a set or a solution is read: each die has to pass a reload's check. It's proved that the dice then have just the points that were read. Numbers aren't stored at all, and taking down reshapes by the proved rule above.
+- Proved: a set gets figures exactly when it has none, its shapes are the current ones and each duel has had 4,000 bouts. They're that moment's duels and standing. A new set starts with none.
+- Tested: the page measures a set at that moment and shows those figures, a file's figures are ignored, and taking down clears just the tallies that it should, and spoils a throw under way.
 
-**No die spoils a word around the circle.** The words lie over the dice on patches of paper, so a large die goes behind them. The headline's paper takes no bite out of Honey or Sky.
+**No die spoils a word around the circle.** The words lie over the dice on patches of paper, so a large die goes behind them. The headline stands above Honey and Sky, clear of them even when they're flat.
 - Tested: every word looks the same with the dice as without them, even if each die fills its whole canvas, at widths from 320 to 1,600.
+- Tested: at widths of 1,280 and 390, no paper hides any of a Honey or a Sky that's pinched flat on any of its numbers. Once it's turned, a slab may go behind its own name, but it stays clear of the headline in the eight turns tried.
 
-Nothing about the drawing or the page's handlers is proved, and the sound isn't tested beyond its switch.
+Nothing else about the drawing or the page's handlers is proved, and the sound isn't tested beyond its switch.
 
 ## Choices that the brief left open
 
@@ -83,21 +93,26 @@ Nothing about the drawing or the page's handlers is proved, and the sound isn't 
 - A sharp wedge that stands on its thick end is cocked. It lies flat, but from above it shows mostly the number on its sloping faces. A blunt wedge counts.
 - Three standard deviations is strict enough for a solid arrow. The rule is applied after every batch, so of arrows between evenly matched dice, about 3% are solid for a while, and 0.3% end that way.
 - A shape is saved as soon as it changes, and every tab shows the same dice. Tallies and Undo aren't saved, so Undo doesn't outlast a reload. It goes back 100 steps, and never past a change that another tab made. A drag that ends where it began may use a step.
+- A name's characters are Unicode code points, so an emoji that's made of several counts as several.
+- A damaged set takes one of the 12 places until it's removed. Its name can't be trusted, so it isn't shown, and is free for another.
+- A file of the very dice that are on the page is measured as it arrives, if their copies are all in.
+- If there's no room for a set's figures or a puzzle's dice, the page says so. It tries again when a set is removed, or those copies are next in.
+- Sets and solutions are in the storage that outlasts a browser's crash. A set's file is JSON, with its name and each die's points.
 - The keyboard can push and pull at any spot, but only a pointer can smear putty sideways or aim a fling. No puzzle needs those.
 - A limit: a numeral may be squeezed past reading, as by ten well-aimed strokes of the thumb. Its face keeps the number, and the tag gives it.
 
 ## The code
 
-It's all in site/src, apart from test/words.mjs, which compares pictures of the built page.
+It's all in site/src, apart from two scripts that drive the built page: test/words.mjs compares pictures of it, and test/shelf.mjs fills its shelf.
 
 | Folder | What's in it |
 |-|-|
-| rules | The numbers, what counts, the tallies and the puzzles, with their claims |
+| rules | The numbers, what counts, the tallies, the puzzles and the shelf, with their claims |
 | putty | A die's shape, and the ways to mold it |
 | physics | Throwing, for the copies and in the tray |
 | paint | A small renderer that shades the dice pixel by pixel, and the tray's picture |
-| page | The state, the gestures and the views |
+| page | The state and how it's stored, the gestures and the views |
 
 The copies are thrown in a worker. They and the renderer run as Wasm. All 4,000 take about 4 seconds for cubes, and 9 to 13 for the widest slabs, which get in each other's way.
 
-The page uses Stet's look, icons, toasts and undo. It leaves out widgets/shortcuts, since its few keys belong to whichever die has the focus and not to the page, and extra/data_table, since its figures are labels on a diagram and not rows.
+The page uses Stet's look, icons, toasts, dialogs, file button and undo. It leaves out widgets/shortcuts, since its few keys belong to whichever die has the focus and not to the page, and extra/data_table, since its figures are labels on a diagram and not rows. The shelf's sets are cards with pictures, in one fixed order, so they don't use it either.
