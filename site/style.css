@@ -238,6 +238,7 @@ main > header p { color: var(--muted-foreground) }
 .shelf canvas { align-self: center; width: min(100%, 15.75rem) }
 .shelf li > footer { display: flex; flex-wrap: wrap; margin-top: auto; padding-top: 0.25rem }
 .shelf li button { padding-inline: 0.5rem }
+:is(.shelf, .puzzles) li button:not(.ghost, :hover) { background: var(--paper) }
 .figures { min-height: 4lh; font-variant-numeric: tabular-nums }
 .figures p { margin: 0 }
 .figures .headline { font-weight: 700 }
