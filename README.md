@@ -65,7 +65,7 @@ The shelf and the solutions outlast a reload, and are the same in every tab. Und
 
 **A kept set or solution comes back exactly as it was kept, and no set leaves the shelf unless you remove it.**
 - Proved: Keep's rule accepts exactly when the shelf has fewer than 12 sets, the shapes are new to it and the name is allowed, and then gives a set with those very shapes. Open's is the same, but ends up with an allowed name whatever the file's is. Renaming changes only the name, and measuring only the figures.
-- Proved: one action alone removes a set. That it waits for your yes is tested.
+- Checked by the compiler: one action alone calls the function that removes a set. That it waits for your yes is tested.
 - Tested: what's stored, and what's saved as a file, comes back point for point. A changed character in storage shows as damage, by a checksum. Names are compared ignoring case, and the suggestion is the lowest that's free.
 - Tested: the ticket's cases on the page, with two tabs, with no room, by keyboard and at a width of 390. A solution is the first dice that solved its puzzle. Refusals are alerts and the rest is told in toasts, though no screen reader has been tried.
 - Tested: twelve of the longest sets and room for five solutions fit in Chromium's storage, of which they take about two thirds. A full shelf moves neither the circle nor the tray, and molding neither reads nor redraws its sets.
