@@ -14,6 +14,18 @@ It's written in Stet, whose pages are experimental, and has been tried only in C
     stet prove
     stet release        # writes the site to site/dist
 
+## Your own throws
+
+The three records under the tray count every Toss, Hurl and fling. They come back with the dice after a reload, and are the same in every tab, each of which adds to them.
+
+- **Only the records come back.** The last throw's tags and words don't, a throw that's rolling at a reload isn't counted, and the copies start afresh. Sets, solutions and files don't carry the records.
+- **Reshaping a die** clears its two records for good. Undo brings back the shape, and not them.
+- **Clear my throws** sets all three to 0–0, in every tab and for good, without asking. It's disabled while they're all 0–0, and touches nothing else. A throw that's rolling counts when it lands.
+- **A record that can't be read** from the browser's storage starts at 0–0, and costs nothing else.
+- **If the browser has no room,** the page goes on counting, and says once that your throws won't be remembered.
+
+No throw is counted twice, however many reloads or tabs there are. Your own throws never move an arrow, measure a set or solve a puzzle, though a dent that one leaves reshapes the die like any other.
+
 ## The shelf
 
 It's below the puzzles, and holds 12 sets, newest first. A full one refuses, and drops nothing.
