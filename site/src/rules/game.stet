@@ -2,7 +2,7 @@
 // either, so a shape can't be changed without its tallies being cleared.
 import ../putty/shape { Shape }
 import ./dice { Die }
-import ./tally { Round, Tally }
+import ./tally { Duel, Round, Tally }
 
 // The three dice's shapes, in the order of `Die.all`.
 pub type Shapes = [Frozen<Shape>; 3]
@@ -10,6 +10,9 @@ pub type Shapes = [Frozen<Shape>; 3]
 // How many times each die has been reshaped. A throw takes a while, so it carries the editions of
 // the shapes that were thrown, and may find that they're out of date when it's done.
 pub type Editions = [Size; 3]
+
+// Each die's record against the next, in the order of `Die.all`.
+pub type Records = [Duel; 3]
 
 pub type Thrower = copies | player
 
@@ -78,6 +81,15 @@ pub fn Game.record(edit self, thrower: Thrower, editions: Editions, round: Round
     :copies => @copies.record(current)
     :player => @player.record(current)
   }
+}
+
+// Puts records that were remembered for the current shapes in place of the player's. They're never
+// added to what's there, so recalling them again can't count a throw twice.
+pub fn Game.recall(edit self, records: Records) {
+  claim every die: Die { @player.duel_of(die) == records[Int(die)] }
+  claim identical(self, Game { ..old self, player: @player })
+
+  @player = Tally.of_duels(records)
 }
 
 fn Game.without_old_shapes(self, round: Round, editions: Editions) -> Round {

@@ -32,3 +32,16 @@ test "a round that was in the air during a reshaping counts only for the other t
   expect duels(game.copies) == [Duel { wins: 1 }, Duel {}, Duel {}]
   expect game.copies.landings_of(:sky).thrown() == 0
 }
+
+test "records that are recalled replace the player's, and later throws add to them" {
+  var game = cubes()
+  for thrower in Thrower.all { game.record(thrower, game.editions, nine_six_three) }
+  for _ in 0..2 {
+    game.recall([Duel { wins: 12, losses: 8 }, Duel {}, Duel { wins: 3 }])
+  }
+
+  game.record(:player, game.editions, nine_six_three)
+  expect duels(game.player)
+    == [Duel { wins: 13, losses: 8 }, Duel { wins: 1 }, Duel { wins: 3, losses: 1 }]
+  expect duels(game.copies) == [Duel { wins: 1 }, Duel { wins: 1 }, Duel { losses: 1 }]
+}

@@ -21,7 +21,9 @@ pub fn Round.of(self, die: Die) -> Landing? { @landings[Int(die)] }
 
 pub type Tally { landings: [Landings; 3], duels: [Duel; 3] }
 
-pub fn Tally.new() -> Tally { Tally { landings: [Landings {}; 3], duels: [Duel {}; 3] } }
+pub fn Tally.new() -> Tally { Tally.of_duels([Duel {}; 3]) }
+
+pub fn Tally.of_duels(duels: [Duel; 3]) -> Tally { Tally { landings: [Landings {}; 3], duels } }
 
 pub fn Tally.landings_of(self, die: Die) -> Landings { @landings[Int(die)] }
 
