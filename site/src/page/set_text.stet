@@ -1,11 +1,11 @@
 // A set of dice as the text that's stored in the browser, or saved in a file.
-import crc
 import json { Json }
 import ../putty/mesh { Vector }
 import ../putty/shape { Shape }
 import ../rules/dice { Die }
 import ../rules/game { Shapes }
 import ../rules/shelf { DiceSet, Figures, Name, Refusal }
+import ./seal { sealed, unsealed }
 
 // The points of each die, in the order of `Die.all`.
 type Dice = [List<Vector>; 3]
@@ -33,15 +33,6 @@ fn shapes_of(dice: Dice) -> Shapes {
 
 fn shape_of(dice: Dice, die: Die) -> Frozen<Shape> {
   Frozen.of(Shape.restored(dice[Int(die)]) else fail Refusal.unsound(die))
-}
-
-// What's stored begins with a checksum, since a changed digit often leaves a die that's sound.
-fn sealed(text: Str) -> Text { "{crc.crc32(0, text)} {text}" }
-
-fn unsealed(stored: Str) -> Str? {
-  (checksum, rest) = stored.cut(' ')
-  text = try rest
-  if checksum == "{crc.crc32(0, text)}" { text } else { none }
 }
 
 pub fn stored_set(set: DiceSet) -> Text {
