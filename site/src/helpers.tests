@@ -145,3 +145,29 @@ pub fn figures_of_page(tab: BrowserTab) -> List<Text> {
   (shares, words) = (tab.texts(css(".score strong")), tab.texts(css(".score span")))
   [verdict(tab), "{shares[0]} {words[0]}", "{shares[1]} {words[1]}", "{shares[2]} {words[2]}"]
 }
+
+pub const no_throws: List<Text> = ["Coral 0–0 Honey", "Honey 0–0 Sky", "Sky 0–0 Coral"]
+
+pub fn open_tray() -> BrowserTab {
+  tab = open_tab("/")
+  tab.set_frame_rate(20)
+  tab
+}
+
+pub fn point_in_tray(tab: BrowserTab, across: F64) {
+  box = tab.bounding_box(role(:img, "The tray"))
+  tab.point_at(role(:img, "The tray"), box.width * across, box.height * 0.5)
+}
+
+// Carries the dice from the left of the tray to its middle in this many frames, and lets go.
+pub fn fling(tab: BrowserTab, frames: Int) {
+  point_in_tray(tab, 0.1)
+  tab.pointer_down()
+  wait(400ms)
+  for frame in 1..=frames {
+    point_in_tray(tab, 0.1 + 0.5 * F64(frame) / F64(frames))
+    wait(50ms)
+  }
+
+  tab.pointer_up()
+}

@@ -10,6 +10,7 @@ import ../rules/dice { Die }
 import ../rules/game { Editions, Game, Shapes }
 import ../rules/standing { is_complete }
 import ../rules/tally { Round }
+import ./remembering
 
 const rounds_per_batch = 50
 
@@ -23,8 +24,9 @@ SavedShapes is Json
 
 live saved = storage.slot("shapes", SavedShapes {}, on.outside_change: follow_other_tab())
 live saved_shapes = shapes_in(@saved.value)
+live other_tabs = storage.watch(remembering.prefix, on.outside_change: catch_up())
 
-pub var game = Game(@saved_shapes)
+pub var game = remembered_game(@saved_shapes)
 var history = undo.History<Shapes>.new(max_steps: 100)
 
 // The dice that a reload would bring back are the ones on the page.
@@ -46,7 +48,14 @@ fn shapes_in(kept: SavedShapes) -> Shapes {
   shapes
 }
 
-// Every tab has the same dice. Undo starts afresh, or it would erase the other tab's work.
+fn remembered_game(shapes: Shapes) -> Game {
+  var begun = Game(shapes)
+  begun.recall(remembering.records_for(shapes))
+  begun
+}
+
+// Every tab has the same dice and records. Undo starts afresh when the dice change, or it would
+// erase the other tab's work.
 fn follow_other_tab() {
   for die in Die.all {
     shape = @saved_shapes[Int(die)]
@@ -54,6 +63,15 @@ fn follow_other_tab() {
     @game.reshape(die, shape)
     @history.clear()
   }
+
+  remembering.look_again()
+  @game.recall(remembering.records_for(@game.shapes))
+}
+
+// A tab may not have heard of another's latest dice or throws.
+fn catch_up() {
+  @saved.read_again()
+  follow_other_tab()
 }
 
 // A gesture reshapes a die many times, and Undo goes back to the one that `begins_step`. This
@@ -62,6 +80,7 @@ pub fn reshape(die: Die, shape: Shape, begins_step: Bool = true) -> Bool {
   if shape == @game.shape_of(die).value { return false }
   if begins_step { @history.record(@game.shapes) }
   @game.reshape(die, Frozen.of(shape))
+  remembering.forget(die)
   @saved.set(SavedShapes { dice: @game.shapes.map(current => current.points) })
   true
 }
@@ -85,7 +104,11 @@ fn restore(shapes: Shapes) {
   for die in Die.all { _ = reshape(die, shapes[Int(die)].value, begins_step: false) }
 }
 
-pub fn record_throw(editions: Editions, round: Round) { @game.record(:player, editions, round) }
+pub fn record_throw(editions: Editions, round: Round) {
+  catch_up()
+  @game.record(:player, editions, round)
+  remembering.store(@game)
+}
 
 task throw_copies {
   run while not is_complete(@game.copies)

@@ -1,7 +1,7 @@
 import random
 import test_tabs { BrowserTab, becomes_true, css, open_tab, role, wait }
 import vectors { vec3 }
-import ../helpers { bouts, drag, records, reload_with, share_painted, top }
+import ../helpers { bouts, drag, fling, no_throws, open_tray, point_in_tray, records, reload_with, share_painted, top }
 import ../paint/camera { Spot }
 import ../paint/numerals { distance_to_numeral }
 import ../paint/sprite { sprite_of }
@@ -11,32 +11,6 @@ import ../putty/molding { patted, thumbed }
 import ../putty/shape { Shape }
 
 with test_tabs
-
-const no_throws: List<Text> = ["Coral 0–0 Honey", "Honey 0–0 Sky", "Sky 0–0 Coral"]
-
-fn open_tray() -> BrowserTab {
-  tab = open_tab("/")
-  tab.set_frame_rate(20)
-  tab
-}
-
-fn point_in_tray(tab: BrowserTab, across: F64) {
-  box = tab.bounding_box(role(:img, "The tray"))
-  tab.point_at(role(:img, "The tray"), box.width * across, box.height * 0.5)
-}
-
-// Carries the dice from the left of the tray to its middle in this many frames, and lets go.
-fn fling(tab: BrowserTab, frames: Int) {
-  point_in_tray(tab, 0.1)
-  tab.pointer_down()
-  wait(400ms)
-  for frame in 1..=frames {
-    point_in_tray(tab, 0.1 + 0.5 * F64(frame) / F64(frames))
-    wait(50ms)
-  }
-
-  tab.pointer_up()
-}
 
 // The reasons are looked for in the status, which is what a screen reader announces.
 fn reasons(tab: BrowserTab) -> List<Text> { tab.texts(css(".results[role=status] .reason")) }

@@ -1,0 +1,187 @@
+import test_tabs { BrowserTab, becomes_true, css, wait }
+import ../helpers { bouts, dice_text, fling, keep, names, no_throws, open_tray, pat, records }
+
+with test_tabs
+
+// What the records should be, worked out from the tags alone.
+data Model { wins: [Int; 3] = [0; 3], losses: [Int; 3] = [0; 3] }
+
+fn Model.records(self) -> List<Text> {
+  labels = ["Coral", "Honey", "Sky", "Coral"]
+  List.filled_by(3, at => "{labels[at]} {@wins[at]}–{@losses[at]} {labels[at + 1]}")
+}
+
+fn Model.count_tags(edit self, tab: BrowserTab) {
+  shown = tab.texts(css(".tag")).map(text => text.to_int())
+  for at in 0..3 {
+    (some(ours), some(theirs)) = (shown[at], shown[(at + 1) % 3]) else continue
+    if ours > theirs { @wins[at] += 1 } else { @losses[at] += 1 }
+  }
+}
+
+// Waits for the throw that's under way to land, and counts it.
+fn Model.land(edit self, tab: BrowserTab) {
+  expect becomes_true(10s, () => tab.count(css(".tag")) == 3)
+  @count_tags(tab)
+  expect records(tab) == @records()
+}
+
+fn Model.toss(edit self, tab: BrowserTab, times: Int = 1) {
+  for _ in 0..times {
+    tab.click("Toss")
+    @land(tab)
+  }
+}
+
+// `die` is a place in the circle, counting from Coral's.
+fn Model.reshape(edit self, die: Int) {
+  for at in [die, (die + 2) % 3] { (@wins[at], @losses[at]) = (0, 0) }
+}
+
+fn expect_all_to_show(tabs: [BrowserTab], model: Model) {
+  wait(10ms)
+  for tab in tabs { expect records(tab) == model.records() }
+}
+
+test "the records alone come back after each reload, and the next toss adds to them" {
+  set_time_limit(120s)
+  tab = open_tray()
+  expect records(tab) == no_throws
+  var model = Model {}
+  model.toss(tab, 5)
+  expect tab.has_text(css(".results"), " wins") and bouts(tab).all(count => count > 3000)
+  for _ in 0..3 {
+    tab.reload()
+    expect records(tab) == model.records() and bouts(tab).all(count => count <= 50)
+    wait(2s)
+    expect records(tab) == model.records() and records(tab) != no_throws
+    expect tab.count(css(".tag")) == 0 and not tab.has_text(css(".results"), " wins")
+  }
+
+  model.toss(tab)
+}
+
+test "tosses and a fling of a flat die are there when the page is next opened" {
+  set_time_limit(120s)
+  tab = open_tray()
+  pat(tab, "Coral's 2s", 10)
+  flat = dice_text(tab)
+  var model = Model {}
+  model.toss(tab, 5)
+  fling(tab, 8)
+  model.land(tab)
+  tab.close()
+  reopened = open_tray()
+  expect records(reopened) == model.records() and records(reopened) != no_throws
+  expect dice_text(reopened) == flat and reopened.is_enabled("Cubes again")
+}
+
+test "a hurl is remembered for the dented dice, and the throws before it aren't" {
+  set_time_limit(120s)
+  tab = open_tray()
+  var earlier = Model {}, model = Model {}
+  earlier.toss(tab, 2)
+  tab.click("Hurl")
+  model.land(tab)
+  expect tab.has_text(css(".news"), "All three were dented")
+  tab.reload()
+  expect records(tab) == model.records() and records(tab) != no_throws
+}
+
+test "a throw that's rolling at a reload isn't counted" {
+  set_time_limit(120s)
+  tab = open_tray()
+  var model = Model {}
+  model.toss(tab, 3)
+  tab.click("Toss")
+  wait(700ms)
+  tab.reload()
+  wait(10s)
+  expect records(tab) == model.records()
+}
+
+test "records that reshaping cleared don't come back with the old shape, and the third stands" {
+  set_time_limit(120s)
+  tab = open_tray()
+  var model = Model {}
+  model.toss(tab, 2)
+  pat(tab, "Honey's 8s", 1)
+  tab.click(each("Undo", "Cubes again"))
+  model.reshape(1)
+  tab.reload()
+  expect records(tab) == model.records() and records(tab) != no_throws
+}
+
+test "a die that comes back as a cube doesn't have the records of the shape that it lost" {
+  set_time_limit(120s)
+  tab = open_tray()
+  pat(tab, "Coral's 2s", 2)
+  var model = Model {}
+  model.toss(tab, 2)
+  tab.store(:local, "shapes", "nonsense", is_heard: false)
+  tab.reload()
+  model.reshape(0)
+  expect records(tab) == model.records() and records(tab) != no_throws
+
+  // Nor do they return when the die is given that shape again.
+  pat(tab, "Coral's 2s", 2)
+  tab.reload()
+  expect records(tab) == model.records()
+}
+
+test "records that can't be read start at 0–0, and cost nothing else" {
+  set_time_limit(120s)
+  tab = open_tray()
+  keep(tab, "Cubes")
+  var lost = Model {}, model = Model {}
+  lost.toss(tab, 3)
+  for die in Die.all { tab.store(:local, key_of(die), "nonsense", is_heard: false) }
+  tab.reload()
+  expect records(tab) == no_throws and names(tab) == ["Cubes"]
+  model.toss(tab)
+  tab.reload()
+  expect records(tab) == model.records() and records(tab) != no_throws
+}
+
+test "two tabs that take turns add to the same records" {
+  set_time_limit(120s)
+  tabs = [open_tray(), open_tray()]
+  var model = Model {}
+  for at in [0, 0, 1, 1, 1, 0] {
+    model.toss(tabs[at])
+    expect_all_to_show(tabs, model)
+  }
+
+  for tab in tabs { tab.reload() }
+  expect_all_to_show(tabs, model)
+  expect [0, 1, 2].all(at => model.wins[at] + model.losses[at] == 6)
+}
+
+test "throws that roll in three tabs at the same time are each counted once" {
+  set_time_limit(120s)
+  tabs = [open_tray(), open_tray(), open_tray()]
+  for tab in tabs { tab.click("Toss") }
+  expect becomes_true(10s, () => tabs.all(tab => tab.count(css(".tag")) == 3))
+  var model = Model {}
+  for tab in tabs { model.count_tags(tab) }
+  expect_all_to_show(tabs, model)
+}
+
+test "a tab that hasn't heard of another's dice or throws doesn't write over their records" {
+  set_time_limit(120s)
+  tab = open_tray()
+  pat(tab, "Coral's 2s", 2)
+  var model = Model {}
+  model.toss(tab, 2)
+  stored = tab.stored_keys(:local).map(key => (key, tab.stored(:local, key)))
+  tab.click("Cubes again")
+  tab.click("Toss")
+  wait(500ms)
+  for (key, text) in stored { tab.store(:local, key, text, is_heard: false) }
+
+  // That throw's Coral was a cube, so it counts only for Honey and Sky.
+  expect becomes_true(10s, () => tab.is_enabled("Cubes again"))
+  tab.reload()
+  expect [0, 2].all(at => records(tab)[at] == model.records()[at])
+  expect records(tab)[1] != model.records()[1]
+}
