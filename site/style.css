@@ -185,8 +185,12 @@ main > header p { color: var(--muted-foreground) }
 
 @keyframes pop { from { scale: 0 } }
 
+/* The heading is centered, unless the button needs the room. */
+.own-throws { display: grid; grid-template-columns: 1fr auto 1fr; align-items: center; column-gap: 0.5rem }
+.own-throws button { justify-self: end }
+.own-throws h2 { grid-column: 2; margin: 0; color: var(--muted-foreground); font-size: 0.75rem; letter-spacing: 0.06em; text-transform: uppercase }
+
 .results { text-align: center; font-variant-numeric: tabular-nums }
-.results h2 { margin: 0 0 0.25rem; color: var(--muted-foreground); font-size: 0.75rem; letter-spacing: 0.06em; text-transform: uppercase }
 .results ul { display: grid; grid-template-columns: repeat(3, 1fr); margin: 0; padding: 0; list-style: none }
 .results li { display: grid; margin: 0 }
 .results b { color: var(--putty-text) }

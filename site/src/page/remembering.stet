@@ -38,6 +38,10 @@ pub fn forget(die: Die) {
   for first in [die, die.previous()] { write(first, none) }
 }
 
+pub fn forget_all() {
+  for die in Die.all { write(die, none) }
+}
+
 fn write(die: Die, take text: Text?) {
   if Storage.set(:local, key_of(die), text) { @known[Int(die)] = text }
 }

@@ -1,5 +1,9 @@
+import random
 import test_tabs { BrowserTab, becomes_true, css, wait }
-import ../helpers { bouts, dice_text, fling, keep, names, no_throws, open_tray, pat, records }
+import ../helpers {
+  bouts, dice_text, fling, keep, names, no_throws, open_tray, pat, records, figures,
+  wait_for_the_copies,
+}
 
 with test_tabs
 
@@ -46,7 +50,7 @@ fn expect_all_to_show(tabs: [BrowserTab], model: Model) {
 test "the records alone come back after each reload, and the next toss adds to them" {
   set_time_limit(120s)
   tab = open_tray()
-  expect records(tab) == no_throws
+  expect records(tab) == no_throws and tab.is_disabled("Clear my throws")
   var model = Model {}
   model.toss(tab, 5)
   expect tab.has_text(css(".results"), " wins") and bouts(tab).all(count => count > 3000)
@@ -184,4 +188,83 @@ test "a tab that hasn't heard of another's dice or throws doesn't write over the
   tab.reload()
   expect [0, 2].all(at => records(tab)[at] == model.records()[at])
   expect records(tab)[1] != model.records()[1]
+}
+
+test "Clear my throws clears every tab's records for good, and leaves all else alone" {
+  set_time_limit(240s)
+  first = open_tray()
+  pat(first, "Coral's 2s", 10)
+  wait_for_the_copies(first)
+  keep(first, "Flat Coral")
+  before = all_but_the_records(first)
+  expect first.texts(css(".solved h3")) == ["Kingmaker (solved)"] and figures(first).size == 4
+
+  var model = Model {}
+  model.toss(first, 3)
+  second = open_tray()
+  expect all_but_the_records(first) == before and second.is_enabled("Clear my throws")
+  first.click("Clear my throws")
+  expect_all_to_show([first, second], Model {})
+  expect first.is_disabled("Clear my throws") and second.is_disabled("Clear my throws")
+  expect all_but_the_records(first) == before and first.is_enabled("Undo")
+  first.reload()
+  expect records(first) == no_throws
+}
+
+// The dice, the copies, the puzzles and the shelf, as they're shown and as they're stored.
+fn all_but_the_records(tab: BrowserTab) -> List<Text> {
+  stored = tab.stored_keys(:unsent).filter_map(key => tab.stored(:unsent, key))
+  tab.texts(css(".circle, .puzzles, .shelf")) + stored + [dice_text(tab)]
+}
+
+test "a throw that's rolling when the records are cleared counts when it lands" {
+  set_time_limit(120s)
+  tab = open_tray()
+  var cleared = Model {}, model = Model {}
+  cleared.toss(tab, 3)
+  tab.click("Toss")
+  wait(700ms)
+  tab.click("Clear my throws")
+  expect records(tab) == no_throws
+  model.land(tab)
+  tab.reload()
+  expect records(tab) == model.records() and records(tab) != no_throws
+}
+
+test "the records can be cleared by keyboard, and the focus stays beside them" {
+  set_time_limit(120s)
+  tab = open_tray()
+  var model = Model {}
+  model.toss(tab)
+  tab.focus("Sound")
+  tab.press("tab")
+  expect tab.is_focused("Clear my throws")
+  tab.press(each("enter", "space"))
+  expect records(tab) == no_throws and tab.is_focused(css("#own-throws"))
+}
+
+test "two tabs show the records that a plain count would, whatever each does in its turn" {
+  set_time_limit(240s)
+  tabs = [open_tray(), open_tray()]
+  var model = Model {}, rng = random.new(each(0..2))
+  for _ in 0..14 {
+    (tab, die) = (tabs[rng.below(2)], rng.below(3))
+    match rng.below(8) {
+      0 | 1 => tab.reload()
+      2 if model != Model {} => {
+        tab.click("Clear my throws")
+        model = Model {}
+      }
+      3 | 4 => {
+        pat(tab, ["Coral's 2s", "Honey's 6s", "Sky's 7s"][die], 1)
+        if rng.below(2) == 0 { tab.click("Undo") }
+        model.reshape(die)
+        wait(100ms)
+      }
+      else => model.toss(tab)
+    }
+
+    expect_all_to_show(tabs, model)
+    expect tabs.all(either => either.is_disabled("Clear my throws") == (model == Model {}))
+  }
 }

@@ -25,9 +25,21 @@ fn reasons_in(round: Round) -> List<Text> {
   })
 }
 
+// The button is about to be disabled, so it can't keep the focus.
+fn clear_throws() {
+  session.clear_throws()
+  Window.focus("own-throws")
+}
+
+// The button is outside the status, or it would be read out with every throw.
 pub view Results() {
-  <div class="results" role="status">
-    <h2>"Your own throws"</h2>
+  <div class="own-throws">
+    <h2 id="own-throws" tabindex="-1">"Your own throws"</h2>
+    <button class="small ghost" disabled={not session.has_throws} on.click={clear_throws()}>
+      "Clear my throws"
+    </button>
+  </div>
+  <div class="results" role="status" aria-labelledby="own-throws">
     <ul>
       for die in Die.all {
         duel = session.game.player.duel_of(die)

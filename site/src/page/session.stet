@@ -9,7 +9,7 @@ import ../putty/shape { Shape }
 import ../rules/dice { Die }
 import ../rules/game { Editions, Game, Shapes }
 import ../rules/standing { is_complete }
-import ../rules/tally { Round }
+import ../rules/tally { Duel, Round }
 import ./remembering
 
 const rounds_per_batch = 50
@@ -34,6 +34,7 @@ tested claim @game.shapes == @saved_shapes
 
 pub live can_undo = @history.can_undo()
 pub live has_dents = @game.shapes.any(shape => not shape.value.is_cube())
+pub live has_throws = Die.all.any(die => @game.player.duel_of(die).counted() > 0)
 
 fn cubes() -> Shapes { [Frozen.of(Shape.cube()); 3] }
 
@@ -108,6 +109,11 @@ pub fn record_throw(editions: Editions, round: Round) {
   catch_up()
   @game.record(:player, editions, round)
   remembering.store(@game)
+}
+
+pub fn clear_throws() {
+  @game.recall([Duel {}; 3])
+  remembering.forget_all()
 }
 
 task throw_copies {
