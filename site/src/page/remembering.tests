@@ -133,8 +133,12 @@ test "a die that comes back as a cube doesn't have the records of the shape that
   expect records(tab) == model.records()
 }
 
-test "records that can't be read start at 0–0, and cost nothing else" {
-  set_time_limit(120s)
+fn warnings(tab: BrowserTab) -> Int {
+  tab.texts(css(".toast")).count(text => text.contains("your throws won't be remembered"))
+}
+
+test "unreadable records start at 0–0, and with no room the page goes on counting and says so once" {
+  set_time_limit(240s)
   tab = open_tray()
   keep(tab, "Cubes")
   var lost = Model {}, model = Model {}
@@ -143,8 +147,67 @@ test "records that can't be read start at 0–0, and cost nothing else" {
   tab.reload()
   expect records(tab) == no_throws and names(tab) == ["Cubes"]
   model.toss(tab)
+  expect warnings(tab) == 0
   tab.reload()
   expect records(tab) == model.records() and records(tab) != no_throws
+
+  tab.set_storage_full(true)
+  for _ in 0..3 {
+    model.toss(tab)
+    expect warnings(tab) == 1
+  }
+}
+
+test "throws that there was no room for are stored once, with the first that there's room for" {
+  set_time_limit(120s)
+  (tab, other) = (open_tray(), open_tray())
+  var model = Model {}
+  tab.set_storage_full(true)
+  model.toss(tab, 2)
+  tab.hide()
+  tab.show()
+  tab.set_storage_full(false)
+
+  // They also outlast another tab's molding, in the duel that it doesn't touch.
+  pat(other, "Sky's 3s", 1)
+  model.reshape(2)
+  wait(100ms)
+  model.toss(tab)
+  tab.reload()
+  expect_all_to_show([tab, other], model)
+}
+
+test "records that are cleared while there's no room stay cleared" {
+  set_time_limit(120s)
+  tab = open_tray()
+  var model = Model {}
+  model.toss(tab, 2)
+  tab.set_storage_full(true)
+  if each(true, false) {
+    tab.click("Clear my throws")
+    model = Model {}
+  } else {
+    pat(tab, "Coral's 2s", 1)
+    model.reshape(0)
+  }
+
+  tab.reload()
+  expect records(tab) == model.records() and tab.is_disabled("Cubes again")
+}
+
+test "throws of a shape that there was no room for aren't credited to the shape that comes back" {
+  set_time_limit(120s)
+  tab = open_tray()
+  tab.set_storage_full(true)
+  pat(tab, "Coral's 2s", 2)
+  tab.set_storage_full(false)
+  var model = Model {}
+  model.toss(tab, 2)
+  expect warnings(tab) == 1
+  tab.reload()
+  model.reshape(0)
+  expect records(tab) == model.records() and records(tab) != no_throws
+  expect tab.is_disabled("Cubes again")
 }
 
 test "two tabs that take turns add to the same records" {

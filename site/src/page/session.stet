@@ -65,8 +65,7 @@ fn follow_other_tab() {
     @history.clear()
   }
 
-  remembering.look_again()
-  @game.recall(remembering.records_for(@game.shapes))
+  @game.recall(remembering.latest_records(@game))
 }
 
 // A tab may not have heard of another's latest dice or throws.
@@ -108,7 +107,9 @@ fn restore(shapes: Shapes) {
 pub fn record_throw(editions: Editions, round: Round) {
   catch_up()
   @game.record(:player, editions, round)
-  remembering.store(@game)
+
+  // Records come back only with their dice, so those need room too.
+  if not remembering.store(@game) or @saved.has_failed { remembering.warn_of_no_room() }
 }
 
 pub fn clear_throws() {
