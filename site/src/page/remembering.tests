@@ -331,3 +331,21 @@ test "two tabs show the records that a plain count would, whatever each does in 
     expect tabs.all(either => either.is_disabled("Clear my throws") == (model == Model {}))
   }
 }
+
+test "Clear my throws reaches throws that another tab had no room to store" {
+  set_time_limit(120s)
+  tabs = [open_tray(), open_tray()]
+  for tab in tabs { tab.set_storage_full(true) }
+  for tab in tabs {
+    var cleared = Model {}
+    cleared.toss(tab)
+  }
+
+  tabs[0].click("Clear my throws")
+  expect becomes_true(10s, () => tabs.all(tab => records(tab) == no_throws))
+
+  for tab in tabs { tab.set_storage_full(false) }
+  var model = Model {}
+  model.toss(tabs[1])
+  expect_all_to_show(tabs, model)
+}

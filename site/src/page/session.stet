@@ -1,4 +1,5 @@
 // The game that's being played, which the rest of the page reads and asks to change.
+import browser
 import json { Json }
 import storage
 import worker
@@ -28,6 +29,9 @@ live other_tabs = storage.watch(remembering.prefix, on.outside_change: catch_up(
 
 pub var game = remembered_game(@saved_shapes)
 var history = undo.History<Shapes>.new(max_steps: 100)
+
+// The storage can't tell another tab to clear the throws that there was no room to store.
+var clearings: BroadcastChannel? = none
 
 // The dice that a reload would bring back are the ones on the page.
 tested claim @game.shapes == @saved_shapes
@@ -115,6 +119,20 @@ pub fn record_throw(editions: Editions, round: Round) {
 pub fn clear_throws() {
   @game.recall([Duel {}; 3])
   remembering.forget_all()
+  if @clearings is some(channel) { channel.post_message(none) }
+}
+
+task follow_clearings {
+  // A browser that allows the page no storage may refuse this too, and then tabs share nothing.
+  channel = BroadcastChannel("clear-throws") catch BrowserError(_) { return }
+  @clearings = channel
+  loop {
+    _ = await channel.next_message()
+
+    // New throws may have been stored since.
+    @game.recall([Duel {}; 3])
+    catch_up()
+  }
 }
 
 task throw_copies {
