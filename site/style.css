@@ -185,8 +185,7 @@ main > header p { color: var(--muted-foreground) }
 
 @keyframes pop { from { scale: 0 } }
 
-/* The heading is centered, unless the button needs the room. */
-.own-throws { display: grid; grid-template-columns: 1fr auto 1fr; align-items: center; column-gap: 0.5rem }
+.own-throws { display: grid; grid-template-columns: 1fr auto 1fr; align-items: center; column-gap: 0.5rem; margin-bottom: 0.25rem }
 .own-throws button { justify-self: end }
 .own-throws h2 { grid-column: 2; margin: 0; color: var(--muted-foreground); font-size: 0.75rem; letter-spacing: 0.06em; text-transform: uppercase }
 
@@ -276,6 +275,12 @@ main > header p { color: var(--muted-foreground) }
   .shelf > form label { width: 100% }
 }
 
+/* Records in the hundreds don't fit side by side on a phone, so each has a line of its own. */
+@media (max-width: 30rem) {
+  .own-throws, .results li { display: flex; align-items: center; justify-content: space-between }
+  .results ul { display: block }
+}
+
 /* Text stops shrinking before the circle does, so a narrow one needs more room in it and under it. */
 @container (max-width: 30rem) {
   .circle { --lift: calc(102px - 93 * var(--unit)); margin-bottom: 1.5rem }
@@ -290,6 +295,13 @@ main > header p { color: var(--muted-foreground) }
   .score.after-honey { --y: 600 }
   .verdict { --y: 312 }
   .verdict h2 { font-size: 1.25em }
+}
+
+/* On the narrowest phones the tools do without icons, and the odds make way for the lowest score. */
+@container (width < 21rem) {
+  .tools button svg { display: none }
+  .honey > .odds { margin-left: 0.625rem }
+  .sky > .odds { margin-left: -0.625rem }
 }
 
 @media (prefers-reduced-motion: reduce) {

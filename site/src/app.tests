@@ -192,6 +192,27 @@ test "the page fits a phone, and no score covers a die's odds" {
   }
 }
 
+test "on the narrowest phones the buttons show whole, and the lowest score is clear of the odds" {
+  set_time_limit(120s)
+  tab = open_tab("/")
+  tab.set_frame_rate(4)
+  wait_for_the_copies(tab)
+  expect tab.texts(css(".after-honey span")) == ["Honey beats Sky"]
+  for width in [320, 340, 359, 360] {
+    tab.resize(width, 800)
+    expect not tab.overflows_horizontally(css("html"))
+    for label in ["Cubes again", "Clear my throws"] {
+      button = tab.bounding_box(label)
+      expect button.x >= 0.0 and button.x + button.width <= F64(width)
+      expect not tab.overflows_horizontally(label)
+    }
+
+    words = tab.bounding_box(css(".after-honey span"))
+    (left, right) = (tab.bounding_box(css(".sky .odds")), tab.bounding_box(css(".honey .odds")))
+    expect words.x - (left.x + left.width) >= 4.0 and right.x - (words.x + words.width) >= 4.0
+  }
+}
+
 test "the page survives being used at random" {
   set_time_limit(120s)
   tab = open_tab("/")

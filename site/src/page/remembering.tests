@@ -1,5 +1,6 @@
 import random
 import test_tabs { BrowserTab, becomes_true, css, wait }
+import ../putty/shape { Shape }
 import ../helpers {
   bouts, dice_text, fling, keep, names, no_throws, open_tray, pat, records, figures,
   wait_for_the_copies,
@@ -348,4 +349,23 @@ test "Clear my throws reaches throws that another tab had no room to store" {
   var model = Model {}
   model.toss(tabs[1])
   expect_all_to_show(tabs, model)
+}
+
+fn store_for_cubes(tab: BrowserTab, duels: [Duel]) {
+  cubes = [Frozen.of(Shape.cube()); 3]
+  for die in Die.all {
+    tab.store(:local, key_of(die), stored_record(duels[Int(die)], die, cubes))
+  }
+}
+
+test "records in the thousands each fit on one line of a phone" {
+  set_time_limit(120s)
+  tab = open_tray()
+  tab.resize(320, 800)
+  heights = tab.bounding_boxes(css(".results li")).map(box => box.height)
+  store_for_cubes(tab, [Duel { wins: 5556, losses: 4444 }; 3])
+  var model = Model { wins: [5556; 3], losses: [4444; 3] }
+  model.toss(tab)
+  expect tab.bounding_boxes(css(".results li")).map(box => box.height) == heights
+  expect not tab.overflows_horizontally(css("html"))
 }

@@ -35,7 +35,7 @@ fn clear_throws() {
 pub view Results() {
   <div class="own-throws">
     <h2 id="own-throws" tabindex="-1">"Your own throws"</h2>
-    <button class="small ghost" disabled={not session.has_throws} on.click={clear_throws()}>
+    <button class="small" disabled={not session.has_throws} on.click={clear_throws()}>
       "Clear my throws"
     </button>
   </div>
