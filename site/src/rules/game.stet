@@ -64,6 +64,11 @@ pub fn Game.record(edit self, thrower: Thrower, editions: Editions, round: Round
   claim if editions == @editions and thrower == :copies { @copies == recorded(old @copies, round) }
   claim if editions == @editions and thrower == :player { @player == recorded(old @player, round) }
 
+  // One throw is never more than one bout in any of the player's records.
+  claim every die: Die {
+    @player.duel_of(die).counted() <= (old @player).duel_of(die).counted() + 1
+  }
+
   // A throw that began before a die was reshaped never shows up in the new shape's tallies.
   claim every die: Die {
     if editions[Int(die)] != @edition_of(die) {

@@ -75,6 +75,12 @@ pub fn Puzzle.is_solved_by(self, game: Game) -> Bool {
   }
 }
 
+// Whatever the player has thrown, it solves nothing.
+pub proof fn own_throws_solve_nothing(puzzle: Puzzle, game: Game, other: Game) {
+  require identical(game.shapes, other.shapes) and identical(game.copies, other.copies)
+  claim puzzle.is_solved_by(game) == puzzle.is_solved_by(other)
+}
+
 fn is_loaded(copies: Tally, die: Die) -> Bool {
   landings = copies.landings_of(die)
   is_seldom_cocked = not shows_at_least(landings.cocked, landings.thrown(), 11)
