@@ -1,10 +1,10 @@
 import random
 import test_tabs { BrowserTab, becomes_true, css, wait }
-import ../putty/shape { Shape }
 import ../helpers {
-  bouts, dice_text, fling, keep, names, no_throws, open_tray, pat, records, figures,
-  wait_for_the_copies,
+  bouts, dice_text, figures, fling, keep, names, no_throws, open_file, open_slowly, open_tray, pat,
+  records, wait_for_the_copies,
 }
+import ../putty/shape { Shape }
 
 with test_tabs
 
@@ -368,4 +368,23 @@ test "records in the thousands each fit on one line of a phone" {
   model.toss(tab)
   expect tab.bounding_boxes(css(".results li")).map(box => box.height) == heights
   expect not tab.overflows_horizontally(css("html"))
+}
+
+test "neither a set nor its file carries the records" {
+  set_time_limit(120s)
+  tab = open_tray()
+  store_for_cubes(tab, [Duel { wins: 12, losses: 8 }; 3])
+  keep(tab, "Cubes")
+  expect records(tab) == ["Coral 12–8 Honey", "Honey 12–8 Sky", "Sky 12–8 Coral"]
+  tab.click("Save Cubes as a file")
+
+  friend = open_slowly(browser: "friend")
+  open_file(friend, tab.downloads()[0].body)
+  for either in [tab, friend] {
+    pat(either, "Coral's 2s", 1)
+    pat(either, "Sky's 3s", 1)
+    either.click("Take down Cubes")
+    either.reload()
+    expect records(either) == no_throws and either.is_disabled("Cubes again")
+  }
 }

@@ -1,7 +1,9 @@
 import random
 import test_tabs { BrowserTab, becomes_true, css, open_tab, role, wait }
 import vectors { vec3 }
-import ../helpers { bouts, drag, fling, no_throws, open_tray, point_in_tray, records, reload_with, share_painted, top }
+import ../helpers {
+  bouts, drag, fling, no_throws, open_tray, point_in_tray, records, reload_with, share_painted, top,
+}
 import ../paint/camera { Spot }
 import ../paint/numerals { distance_to_numeral }
 import ../paint/sprite { sprite_of }
