@@ -3,7 +3,7 @@
 Coral (2, 4, 9) tends to beat Honey (1, 6, 8), which tends to beat Sky (3, 5, 7), which tends to beat Coral. But these dice are putty. Squash one, and thousands of copies are thrown in the background while three arrows show what has become of the circle.
 
 - **Pinch** a face for a slab or an edge for a wedge, or pull outward for a bar. **Thumb** leaves dents and lumps. Press a number under a die to pat it a little flatter. Two fingers and the keyboard work too.
-- **Fling** the dice across the tray, or press Toss. A hard fling, or Hurl, leaves dents, which Undo takes back.
+- **Fling** the dice across the tray, or press Toss. A hard fling, or Hurl, leaves dents, which Undo takes back. The browser remembers how your own throws have gone.
 - **Five puzzles** ask for things such as a circle that runs backward. The browser remembers them, and the dice's shapes.
 - **Keep** sets of dice on a shelf, to compare, take down again or pass to a friend as a file.
 
@@ -59,6 +59,13 @@ The shelf and the solutions outlast a reload, and are the same in every tab. Und
 **Reshaping a die clears every tally made with its old shape.** That's its own odds and its two duels, for the copies and for your own throws, whether it was molded, dented, or changed by Undo or another tab. The duel between the other two stands.
 - Proved: reshaping clears just those tallies. A throw that's marked as made with an older shape adds nothing to that die's tallies, and still counts for the dice whose shapes are current.
 - Tested: the page marks each throw with the right shapes, rolls those shapes in the tray, and shows what was tallied.
+- Tested: reshaping clears your stored records too. Each is also stored with a checksum of its two dice, so a die that comes back with another shape, through damage or lack of room, starts at 0–0.
+
+**No throw of yours is counted twice, and none moves an arrow, measures a set or solves a puzzle.**
+- Proved: a throw adds at most one bout to each record. Records that are recalled replace those on the page, and are never added to them.
+- Proved: counting, recalling or clearing your throws changes neither the shapes nor the copies, and those alone decide whether a puzzle is solved or a set is measured.
+- Tested: storing the records and reading them back, through reloads, in two tabs that take turns and three that roll at once, with damage and with no room. The records are compared with a plain count of the tags. Clear my throws is tested too, also by keyboard and at a width of 320.
+- A limit: a browser has no lock on this storage, so if throws land in two tabs within a few milliseconds, one of them may be lost. A browser that's killed may lose its last minute of changes to the records, as it may to the dice.
 
 **The copies foretell Toss.** Luck aside, a number's share among them is within four points of its share under Toss, and an arrow is within three. They're tossed together in a tray of their own, by the code that Toss uses. Hurls and flings by hand needn't agree.
 - Tested: those limits, for drawn slabs, bars, wedges, lumps and battered dice. Given the same luck, the copies land exactly as tosses do.
@@ -104,7 +111,10 @@ Nothing else about the drawing or the page's handlers is proved, and the sound i
 - A throw that dents a die counts for the shape that it lands in. That's at most one bout in each duel, since the next dent clears it.
 - A sharp wedge that stands on its thick end is cocked. It lies flat, but from above it shows mostly the number on its sloping faces. A blunt wedge counts.
 - Three standard deviations is strict enough for a solid arrow. The rule is applied after every batch, so of arrows between evenly matched dice, about 3% are solid for a while, and 0.3% end that way.
-- A shape is saved as soon as it changes, and every tab shows the same dice. Tallies and Undo aren't saved, so Undo doesn't outlast a reload. It goes back 100 steps, and never past a change that another tab made. A drag that ends where it began may use a step.
+- A shape is saved as soon as it changes, and every tab shows the same dice. The copies' tallies and Undo aren't saved, so Undo doesn't outlast a reload. It goes back 100 steps, and never past a change that another tab made. A drag that ends where it began may use a step.
+- Throws that there's no room for show only in their own tab. They're stored with its next throw that there is room for, unless another tab has stored that record first. The warning comes once each time that the page is loaded, and stays until it's dismissed. It also comes if there was no room for the dice that were thrown.
+- Clear my throws leaves the last throw's tags and words, and moves the focus to the records' heading.
+- On a phone each record has a line of its own. Below a width of 360, the tools above the circle have no icons.
 - A name's characters are Unicode code points, so an emoji that's made of several counts as several.
 - A damaged set takes one of the 12 places until it's removed. Its name can't be trusted, so it isn't shown, and is free for another.
 - A file of the very dice that are on the page is measured as it arrives, if their copies are all in.
