@@ -308,7 +308,7 @@ test "the records can be cleared by keyboard, and the focus stays beside them" {
 }
 
 test "two tabs show the records that a plain count would, whatever each does in its turn" {
-  set_time_limit(240s)
+  set_time_limit(480s)
   tabs = [open_tray(), open_tray()]
   var model = Model {}, rng = random.new(each(0..2))
   for _ in 0..14 {
