@@ -40,6 +40,10 @@ The shelf and the solutions outlast a reload, and are the same in every tab. Und
 
 ## The rules that it keeps
 
+A *duel* is one die against the next, and a *bout* is one throw of it. A *tally* is a count of bouts, or of how a die has landed.
+
+What's proved is the rules themselves. The physics, the drawing, the storage and the page that calls the rules are only tested, except where a line below says more. The sound isn't tested beyond its switch.
+
 **Every die keeps its six numbers.** A number belongs to a face, and bending only moves a face's points.
 - Proved: opposite faces have the same number. By pairs of faces, each die beats the next 20 times in 36, and two dice never tie.
 - Checked whenever a shape is made or loaded: no face is crushed or folded over. The putty stiffens first, and a saved die that fails comes back as a cube. It's proved that every shape has passed this check, and what that means: each face has an area of at least 0.8, where a cube's is about 3.5, and each of its triangles looks away from the die's middle.
@@ -49,7 +53,7 @@ The shelf and the solutions outlast a reload, and are the same in every tab. Und
 **A throw counts only when the die has settled clearly on one face.** It has to be still and touching the felt, with one face within 20° of flat and every other at least 45° from it. It also has to show the number that it rests on, which means that more of that number's two faces is seen from straight above than of any other's. Otherwise it's cocked, as is a die that's still moving after six seconds.
 - Proved: a die is given a number exactly when those measurements say so. A bout is won by the higher number, and only if both dice have one.
 - Proved: a cocked die, and no other, has a reason. It's the first of these that the measurements bear out: it was still moving when time ran out, it isn't touching the felt, no face is clearly down, or the number that it rests on isn't the one that shows most from above.
-- Proved: a die is still once it has gone a quarter of a second at under 0.08 half widths and 0.08 radians a second. A faster moment starts that wait again.
+- Proved: a die is still once it has hardly moved for a quarter of a second, and any faster moment starts that wait again. It has to stay under 4% of a cube's width a second, and turn at under 0.08 radians (about 5°) a second.
 - Proved: the tray reads a throw once, as soon as all three dice are still or six seconds are up. Scooping, dropping or remolding the dice ends a throw unread, and a dent doesn't.
 - Tested: each reason is given under the tray with its die's name, for as long as the tags show, and below any news of dents. They're in a status, for a screen reader to announce, though none has been tried.
 - Tested: the physics, the measurements that it takes, and the timing of the six seconds. Its shortcuts find exactly the contacts that trying every point would.
@@ -57,34 +61,37 @@ The shelf and the solutions outlast a reload, and are the same in every tab. Und
 - Tested: a die in the tray is drawn with its own shape, as it landed, and the numeral on top of a cube is the one on its tag. Seen from straight above, battered and molded dice that count show more of their number than of any other. What a lump hides is left out. That's measured on a grid, to within about 1% of a cube's top, so a closer tie can go either way. The page's camera looks from 60° above the felt, where a near side shows too.
 
 **Reshaping a die clears every tally made with its old shape.** That's its own odds and its two duels, for the copies and for your own throws, whether it was molded, dented, or changed by Undo or another tab. The duel between the other two stands.
-- Proved: reshaping clears just those tallies. A throw that's marked as made with an older shape adds nothing to that die's tallies, and still counts for the dice whose shapes are current.
+- Proved: reshaping clears just those tallies. A throw that's marked as made with a die's old shape adds nothing to that die's tallies, and still counts for the other dice.
 - Tested: the page marks each throw with the right shapes, rolls those shapes in the tray, and shows what was tallied.
 - Tested: reshaping clears your stored records too. Each is also stored with a checksum of its two dice, so a die that comes back with another shape, through damage or lack of room, starts at 0–0.
 
 **No throw of yours is counted twice, and none moves an arrow, measures a set or solves a puzzle.**
-- Proved: a throw adds at most one bout to each record. Records that are recalled replace those on the page, and are never added to them.
-- Proved: counting, recalling or clearing your throws changes neither the shapes nor the copies, and those alone decide whether a puzzle is solved or a set is measured.
+- Proved: counting a throw adds at most one bout to each record. Records that are read from storage replace those on the page, and are never added to them.
+- Proved: counting, reading back or clearing your throws changes neither the shapes nor the copies, and those alone decide whether a puzzle is solved or a set is measured.
+- Tested: the page counts each throw just once, and as yours and not a copy's.
 - Tested: storing the records and reading them back, through reloads, in two tabs that take turns and three that roll at once, with damage and with no room. The records are compared with a plain count of the tags. Clear my throws is tested too, also by keyboard and at a width of 320.
-- A limit: a browser has no lock on this storage, so if throws land in two tabs within a few milliseconds, one of them may be lost. A browser that's killed may lose its last minute of changes to the records, as it may to the dice.
+- A limit: a browser has no lock on this storage, so if throws land in two tabs at nearly the same moment, one of them may be lost. Three windows that kept tossing together lost about one throw in twenty. A browser that's killed may lose its last minute of changes to the records, as it may to the dice.
 
 **The copies foretell Toss.** Luck aside, a number's share among them is within four points of its share under Toss, and an arrow is within three. They're tossed together in a tray of their own, by the code that Toss uses. Hurls and flings by hand needn't agree.
 - Tested: those limits, for drawn slabs, bars, wedges, lumps and battered dice. Given the same luck, the copies land exactly as tosses do.
-- The tallies that stand when another die is reshaped were thrown beside its old shape, and new throws are added to them. In the cases tried, one neighbor's shape moved an arrow by two points at most, and the worst of those is tested. Two neighbors' moved a number by just under four. How often a die is cocked can lag by more, since it may land on a wide slab.
+- A gap: when one die is reshaped, the others' tallies stand, though they were thrown beside its old shape. The arrows, the headline, the puzzles and a set's figures all use them, and nothing that's proved below says that they're still true of Toss.
+  - For dice that usually count, one neighbor's shape moved an arrow by two points at most in the cases tried, and the worst of those is tested. Two neighbors' moved a number by just under four. How often a die is cocked can lag by more, since it may land on a wide slab.
+  - For a die that's almost always cocked, the rule is broken today: even a solid arrow can point the wrong way (see REVIEWS.md). A reload throws fresh copies, but doesn't mend a set's figures.
 
 **An arrow is solid only when luck can't well explain its lead,** which is taken to be three standard deviations.
-- Proved: a lead is called by that rule. A circle or a champion is found exactly when the leads say so, and so is a die that loses to both, unless there's a champion to name.
+- Proved: one die is said to beat another exactly when its lead is more than that. The verdict is a circle, either way round, or a die that beats both, exactly when those leads say so. Failing that, it names any die that loses to both.
 - Tested: the arrows and the headline show what was found, a cube's copies are fair, and batches of them vary as independent ones would.
 
-**A puzzle is solved when the copies do what its card asks,** once each duel has had 4,000 bouts, void ones included. Percentages are compared as the page shows them, so 89.5% is 90%. Cocked throws are left out of Loaded's 90% and Tight circle's 58%, and Loaded also needs that same die to be cocked 10% of the time or less. A puzzle that's been solved stays solved.
-- Proved: each puzzle's goal is met exactly then, and a percentage is rounded to the nearest. A die that solves Loaded shows its number in at least 80% of its copies, cocked ones included.
+**A puzzle is solved when the copies do what its card asks,** once each duel has had 4,000 bouts, including those with a cocked die. Percentages are compared as the page shows them, so 89.5% is 90%. Cocked throws are left out of Loaded's 90% and Tight circle's 58%, and Loaded also needs that same die to be cocked 10% of the time or less. A puzzle that's been solved stays solved, if the browser has room to remember it.
+- Proved: the copies' tallies solve a puzzle exactly when they meet those terms, and a percentage is rounded to the nearest. A die that solves Loaded shows its number in at least 80% of its copies, cocked ones included.
 - Tested: each puzzle can be solved in the way that its hint suggests, and the page remembers those that were.
 
 **The dice keep their dents.**
 - Tested: after every event of every page test, a reload would bring back the dice that are on the page. Two tabs that take turns lose none of each other's work.
 
 **A kept set or solution comes back exactly as it was kept, and no set leaves the shelf unless you remove it.**
-- Proved: Keep's rule accepts exactly when the shelf has fewer than 12 sets, the shapes are new to it and the name is allowed, and then gives a set with those very shapes. Open's is the same, but ends up with an allowed name whatever the file's is. Renaming changes only the name, and measuring only the figures.
-- Checked by the compiler: one action alone calls the function that removes a set. That it waits for your yes is tested.
+- Proved: Keep makes a set of those very shapes, exactly when the shelf has fewer than 12 sets, the shapes are new to it and the name is allowed. Open does the same, but never refuses a file for its name, and always gives the set an allowed one. Renaming changes only the name, and measuring only the figures.
+- Checked by the compiler: one action alone calls the function that removes a set. That it waits for your yes, and that nothing else drops or writes over a set, is only tested.
 - Tested: what's stored, and what's saved as a file, comes back point for point. A changed character in storage shows as damage, by a checksum. Names are compared ignoring case, and the suggestion is the lowest that's free.
 - Tested: the ticket's cases on the page, with two tabs, with no room, by keyboard and at a width of 390. A solution is the first dice that solved its puzzle. Refusals are alerts and the rest is told in toasts, though no screen reader has been tried.
 - Tested: twelve of the longest sets and room for five solutions fit in Chromium's storage, of which they take about two thirds. A full shelf moves neither the circle nor the tray, and molding neither reads nor redraws its sets.
@@ -92,14 +99,12 @@ The shelf and the solutions outlast a reload, and are the same in every tab. Und
 
 **No set or file can give a die other numbers, an unsound shape, or a tally made with another shape.** A set's figures never change, join the page's tallies or solve a puzzle.
 - Checked whenever a set or a solution is read: each die has to pass a reload's check. It's proved that the dice then have just the points that were read. Numbers aren't stored at all, and taking down reshapes by the proved rule above.
-- Proved: a set gets figures exactly when it has none, its shapes are the current ones and each duel has had 4,000 bouts. They're that moment's duels and standing. A new set starts with none.
+- Proved: a set gets figures exactly when it has none, its shapes are the current ones and each duel has had 4,000 bouts. The figures are the page's three duels and its verdict at that moment. A new set starts with none.
 - Tested: the page measures a set at that moment and shows those figures, a file's figures are ignored, and taking down clears just the tallies that it should, and spoils a throw under way.
 
 **No die spoils a word around the circle.** The words lie over the dice on patches of paper, so a large die goes behind them. The headline stands above Honey and Sky, clear of them even when they're flat.
 - Tested: every word looks the same with the dice as without them, even if each die fills its whole canvas, at widths from 320 to 1,600.
 - Tested: at widths of 1,280 and 390, no paper hides any of a Honey or a Sky that's pinched flat on any of its numbers. Once it's turned, a slab may go behind its own name, but it stays clear of the headline in the eight turns tried.
-
-Nothing else about the drawing or the page's handlers is proved, and the sound isn't tested beyond its switch.
 
 ## Choices that the brief left open
 
