@@ -1,7 +1,10 @@
 import random
-import test_tabs { css, open_tab, wait }
+import test_tabs { becomes_true, css, open_tab, wait }
 import vectors { vec3 }
-import ../helpers { bouts, covers, drag, odds, past_the_cube, reload_with, scores, top }
+import ../helpers {
+  bouts, covers, drag, no_throws, odds, open_tray, past_the_cube, pat, records, reload_with, scores,
+  top, wait_for_the_copies,
+}
 import ../physics/body { random_vector }
 import ../putty/molding { patted, thumbed }
 
@@ -157,4 +160,20 @@ test "each batch of copies has luck of its own" {
   // three counts about once in 2,000 pairs.
   variance = batches.flat_map(wins => wins).sum(won => (F64(won) - 27.8).powi(2)) / 120.0
   expect variance.is_near(12.3, 4.5) and Set.of(batches).size >= 37
+}
+
+test "one pat starts every arrow and all the odds again, and the player's third record stands" {
+  set_time_limit(240s)
+  tab = open_tray()
+  wait_for_the_copies(tab)
+  for _ in 0..3 {
+    tab.click("Toss")
+    expect becomes_true(10s, () => tab.count(css(".tag")) == 3)
+  }
+
+  own = records(tab)[1]
+  pat(tab, "Coral's 2s", 1)
+  expect tab.texts(css(".score small")) == ["nothing counted"; 3]
+  expect tab.texts(css(".odds span")) == ["–"; 9] and tab.is_visible("0 throws of copies")
+  expect records(tab) == [no_throws[0], own, no_throws[2]] and own != no_throws[1]
 }

@@ -1,4 +1,8 @@
-import ./tally { Duel }
+import ../physics/copies { throw_rounds }
+import ../physics/helpers { pats, play_with, throw_at }
+import ../physics/tray { hurl_speed }
+import ./standing { is_complete, standing_of }
+import ./tally { Duel, percent }
 
 const nine_six_three = Round { landings: [:on(:top), :on(:back), :on(:left)] }
 
@@ -44,4 +48,48 @@ test "records that are recalled replace the player's, and later throws add to th
   expect duels(game.player)
     == [Duel { wins: 13, losses: 8 }, Duel { wins: 1 }, Duel { wins: 3, losses: 1 }]
   expect duels(game.copies) == [Duel { wins: 1 }, Duel { wins: 1 }, Duel { losses: 1 }]
+}
+
+// Throws copies until they're all in, as the page does.
+fn Game.wait_for_the_copies(edit self) {
+  while not is_complete(@copies) {
+    for round in throw_rounds(@shapes.map(shape => shape.points), 50, Random.below(1 << 48)) {
+      @record(:copies, @editions, round)
+    }
+  }
+}
+
+// Ten hurls leave this Sky cocked over 99% of the time. In 60,000 tosses beside cubes it beat Coral
+// 146 to 85, but beside a flat Honey it loses.
+test "Coral isn't said to beat a hurled Sky for how they did beside another Honey" {
+  set_time_limit(600s)
+  var game = cubes(), play = play_with([Shape.cube(); 3], 125)
+  for _ in 0..10 { _ = throw_at(edit play, hurl_speed) }
+  game.reshape(:sky, play.shapes[2])
+  for count in 25..=33 {
+    game.reshape(:honey, Frozen.of(pats([0, 0, count])))
+    game.wait_for_the_copies()
+  }
+
+  game.reshape(:honey, Frozen.of(Shape.cube()))
+  game.wait_for_the_copies()
+  duel = game.copies.duel_of(:sky)
+  expect duel.lead() != :behind and standing_of(game.copies) != :champion(:coral)
+  expect 4 <= duel.counted() <= 30
+}
+
+fn Game.percent_cocked(self, die: Die) -> Int? {
+  percent(@copies.landings_of(die).cocked, @copies.landings_of(die).thrown())
+}
+
+test "how often a die is cocked follows the shapes of its neighbors" {
+  set_time_limit(240s)
+  var game = cubes()
+  game.wait_for_the_copies()
+  for die in [Die.coral, :honey] { game.reshape(die, Frozen.of(pats([40, 0, 0]))) }
+  game.wait_for_the_copies()
+  expect game.percent_cocked(:sky) is some(12..=16)
+  for die in [Die.coral, :honey] { game.reshape(die, Frozen.of(Shape.cube())) }
+  game.wait_for_the_copies()
+  expect Die.all.all(die => game.percent_cocked(die) == 0)
 }
