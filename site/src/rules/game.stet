@@ -40,14 +40,15 @@ pub fn Game.reshape(edit self, die: Die, take shape: Frozen<Shape>) {
   claim identical(@shape_of(die), shape) and @has_nothing_of(die)
   claim @edition_of(die) > (old self).edition_of(die)
 
-  // What the other two dice have done, alone and against each other, still stands.
-  claim @copies.duel_of(die.next()) == (old @copies).duel_of(die.next())
+  // The dice knock into each other, so no copy that was thrown beside the old shape may stand.
+  claim every any_die: Die { @copies.has_nothing_of(any_die) }
+
+  // What the player has thrown with the other two, alone and against each other, still stands.
   claim @player.duel_of(die.next()) == (old @player).duel_of(die.next())
   claim every other: Die {
     other == die
       or (identical(@shape_of(other), (old self).shape_of(other))
         and @edition_of(other) == (old self).edition_of(other)
-        and @copies.landings_of(other) == (old @copies).landings_of(other)
         and @player.landings_of(other) == (old @player).landings_of(other))
   }
 
@@ -76,9 +77,11 @@ pub fn Game.record(edit self, thrower: Thrower, editions: Editions, round: Round
     }
   }
 
-  // It still counts for the dice that weren't reshaped, and for the duel between them.
+  // Copies that were thrown while any die had another shape count for nothing.
+  claim if editions != @editions { @copies == old @copies }
+
+  // The player's throw still counts for the dice that weren't reshaped, and for their duel.
   spec rest = (old @without_old_shapes(round, editions))
-  claim if thrower == :copies { @copies == recorded(old @copies, rest) }
   claim if thrower == :player { @player == recorded(old @player, rest) }
 
   current = @without_old_shapes(round, editions)
