@@ -60,8 +60,8 @@ What's proved is the rules themselves. The physics, the drawing, the storage and
 - Tested: a throw hardly depends on the one before, even if it's a mere tap. The chance of repeating a number is within seven points of what it would be anyway. A pointer that doesn't move dents no cube.
 - Tested: a die in the tray is drawn with its own shape, as it landed, and the numeral on top of a cube is the one on its tag. Seen from straight above, battered and molded dice that count show more of their number than of any other. What a lump hides is left out. That's measured on a grid, to within about 1% of a cube's top, so a closer tie can go either way. The page's camera looks from 60° above the felt, where a near side shows too.
 
-**Reshaping a die clears every tally made with its old shape.** That's its own odds and its two duels, for the copies and for your own throws, whether it was molded, dented, or changed by Undo or another tab. The duel between the other two stands.
-- Proved: reshaping clears just those tallies. A throw that's marked as made with a die's old shape adds nothing to that die's tallies, and still counts for the other dice.
+**Reshaping a die clears every tally made with its old shape.** The dice knock into each other, so for the copies that's all three arrows and all three dice's odds. Of your own throws it's that die's two records, and the one between the other two stands. It's the same whether the die was molded, dented, taken down, or changed by Undo or another tab. Puzzles that are solved, and figures that are on the shelf, stay.
+- Proved: reshaping clears just those tallies. Copies that are marked as thrown while any die had another shape count for nothing. A throw of yours that's marked so adds nothing to that die's tallies, and still counts for the other dice.
 - Tested: the page marks each throw with the right shapes, rolls those shapes in the tray, and shows what was tallied.
 - Tested: reshaping clears your stored records too. Each is also stored with a checksum of its two dice, so a die that comes back with another shape, through damage or lack of room, starts at 0–0.
 
@@ -74,9 +74,7 @@ What's proved is the rules themselves. The physics, the drawing, the storage and
 
 **The copies foretell Toss.** Luck aside, a number's share among them is within four points of its share under Toss, and an arrow is within three. They're tossed together in a tray of their own, by the code that Toss uses. Hurls and flings by hand needn't agree.
 - Tested: those limits, for drawn slabs, bars, wedges, lumps and battered dice. Given the same luck, the copies land exactly as tosses do.
-- A gap: when one die is reshaped, the others' tallies stand, though they were thrown beside its old shape. The arrows, the headline, the puzzles and a set's figures all use them, and nothing that's proved below says that they're still true of Toss.
-  - For dice that usually count, one neighbor's shape moved an arrow by two points at most in the cases tried, and the worst of those is tested. Two neighbors' moved a number by just under four. How often a die is cocked can lag by more, since it may land on a wide slab.
-  - For a die that's almost always cocked, the rule is broken today: even a solid arrow can point the wrong way (see REVIEWS.md). A reload throws fresh copies, but doesn't mend a set's figures.
+- Tested: no figure is left over from a neighbor's old shape, for a die that's almost always cocked and for a cube beside two slabs.
 
 **An arrow is solid only when luck can't well explain its lead,** which is taken to be three standard deviations.
 - Proved: one die is said to beat another exactly when its lead is more than that. The verdict is a circle, either way round, or a die that beats both, exactly when those leads say so. Failing that, it names any die that loses to both.

@@ -53,7 +53,7 @@ view Notes() {
       "A die has to stop on the felt with one face clearly down, and that face's number has to be the one that shows most from above. "
       "Otherwise it's cocked, its bouts aren't counted, and a line under the tray says why. "
       "An arrow is dotted while luck could explain its lead. "
-      "Reshaping a die clears its odds and both of its arrows. "
+      "Reshaping any die starts all the arrows and odds again, since the dice knock into each other. "
       "The copies are thrown together in a tray like yours, just as Toss throws them, and take no dents. Hurls and flings by hand can go differently."
     </p>
     <p>

@@ -44,13 +44,13 @@ test "a slab that always shows 9 turns Sky's arrow around, and beats both" {
   expect tab.count(css(".arrow.coral.backward")) == 1 and tab.count(css(".arrow.backward")) == 1
 }
 
-test "a pinch clears the die's two arrows and leaves the third" {
+test "a pinch clears all three arrows" {
   tab = open_tab("/")
   wait(500ms)
   before = bouts(tab)
   drag(tab, "Honey", top, 0.0, 20.0)
   expect before.all(count => count > 400)
-  expect bouts(tab)[0] <= 50 and bouts(tab)[1] <= 50 and bouts(tab)[2] >= before[2]
+  expect bouts(tab).all(count => count <= 50)
 }
 
 test "clicking or turning a die clears nothing" {
@@ -84,13 +84,13 @@ test "the thumb pulls a lump, and Undo takes back the whole drag" {
   expect tab.is_disabled("Undo") and tab.is_disabled("Cubes again")
 }
 
-test "starting over keeps the tallies of dice that were still cubes, and can be undone" {
+test "starting over clears all three arrows, and can be undone" {
   tab = open_tab("/")
   drag(tab, "Coral", top, 0.0, 70.0)
   wait(500ms)
   tab.click("Cubes again")
   expect not covers(tab, "Coral", past_the_cube)
-  expect bouts(tab)[0] <= 50 and bouts(tab)[1] > 400
+  expect bouts(tab).all(count => count <= 50)
   tab.click("Undo")
   expect covers(tab, "Coral", past_the_cube)
 }
@@ -224,6 +224,9 @@ test "a slab that always shows 1 loses to both, while the third arrow is still u
   set_time_limit(120s)
   tab = open_tab("/")
   tab.set_frame_rate(10)
+
+  // One pat makes Coral about an even match for Sky.
+  tab.click("Pat Coral's 9s flatter")
   for _ in 0..20 { tab.click("Pat Honey's 1s flatter") }
   wait(200ms)
   expect verdict(tab) == "Honey loses to both"

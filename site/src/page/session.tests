@@ -81,13 +81,14 @@ test "two tabs share one set of dice, and Undo takes back only its own tab's lat
   }
 }
 
-test "a die that another tab reshapes loses its tallies here, and the third duel stands" {
+test "a die that another tab reshapes clears all three arrows here" {
   set_time_limit(120s)
   (watcher, molder) = (open_tab("/"), open_tab("/"))
   wait(500ms)
+  expect bouts(watcher).all(count => count > 400)
   molder.click("Pat Honey's 8s flatter")
   wait(10ms)
-  expect bouts(watcher)[0] <= 50 and bouts(watcher)[1] <= 50 and bouts(watcher)[2] > 400
+  expect bouts(watcher).all(count => count <= 50)
 }
 
 test "dents that can't be saved stay on the page, and are saved once there's room" {

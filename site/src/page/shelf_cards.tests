@@ -38,7 +38,7 @@ test "a set comes down exactly as it was kept, as one step, and stays on the she
   expect tab.is_disabled("Cubes again") and tab.is_disabled("Undo") and names(tab) == ["Set 1"]
 }
 
-test "taking a set down clears the tallies of just the dice that differ, and spoils a throw" {
+test "taking a set down clears the copies and the records of dice that differ, and spoils a throw" {
   set_time_limit(240s)
   tab = open_slowly()
   _ = keep_flat_coral(tab)
@@ -51,7 +51,7 @@ test "taking a set down clears the tallies of just the dice that differ, and spo
 
   (own, copies) = (records(tab)[1], bouts(tab)[1])
   tab.click("Take down Flat Coral")
-  expect odds(tab, "coral") == [-1, -1, -1] and copies > 400 and bouts(tab) == [0, copies, 0]
+  expect odds(tab, "coral") == [-1, -1, -1] and copies > 400 and bouts(tab) == [0, 0, 0]
   expect records(tab) == ["Coral 0–0 Honey", own, "Sky 0–0 Coral"]
 
   wait(300ms)

@@ -168,12 +168,3 @@ test "the same pats load Sky more than Coral, as they do under Toss" {
     expect share_of(landings.shown[2], landings.counted()).is_near(share, 3.0)
   }
 }
-
-// That duel was thrown beside the third die's old shape. These dice felt it most of any tried.
-test "the duel that stands when a die is reshaped still foretells Toss" {
-  set_time_limit(300s)
-  (coral, honey) = (pats([0, 7, 0]), pats([8, 0, 0]))
-  before = copies_of([coral, honey, Shape.cube()], 240)
-  after = tosses_of([coral, honey, pinched(Shape.cube(), :top, up, 50.0)], 12000)
-  expect arrow_of(before, :coral).is_near(arrow_of(after, :coral), 3.0)
-}

@@ -54,11 +54,11 @@ pub fn Game.reshape(edit self, die: Die, take shape: Frozen<Shape>) {
 
   @shapes[Int(die)] = shape
   @editions[Int(die)] += 1
-  @copies.forget(die)
+  @copies = Tally()
   @player.forget(die)
 }
 
-// Tallies a round that was thrown with the shapes of `editions`, leaving out any that's changed.
+// Tallies a round that was thrown with the shapes of `editions`, which may since have changed.
 pub fn Game.record(edit self, thrower: Thrower, editions: Editions, round: Round) {
   claim identical(@shapes, old @shapes) and @editions == old @editions
   claim if thrower == :copies { @player == old @player } else { @copies == old @copies }
@@ -84,10 +84,9 @@ pub fn Game.record(edit self, thrower: Thrower, editions: Editions, round: Round
   spec rest = (old @without_old_shapes(round, editions))
   claim if thrower == :player { @player == recorded(old @player, rest) }
 
-  current = @without_old_shapes(round, editions)
   match thrower {
-    :copies => @copies.record(current)
-    :player => @player.record(current)
+    :copies => if editions == @editions { @copies.record(round) }
+    :player => @player.record(@without_old_shapes(round, editions))
   }
 }
 

@@ -20,21 +20,23 @@ test "the copies and the player are tallied apart" {
   expect game.player == Tally()
 }
 
-test "reshaping a die clears both of its duels, for the copies and the player" {
+test "reshaping a die clears all of the copies, and both of its duels for the player" {
   var game = cubes()
   for thrower in Thrower.all { game.record(thrower, game.editions, nine_six_three) }
   game.reshape(:honey, Frozen.of(Shape.cube()))
-  expect duels(game.copies) == [Duel {}, Duel {}, Duel { losses: 1 }]
-  expect game.player == game.copies
+  expect game.copies == Tally()
+  expect duels(game.player) == [Duel {}, Duel {}, Duel { losses: 1 }]
+  expect Die.all.map(die => game.player.landings_of(die).thrown()) == [1, 0, 1]
 }
 
-test "a round that was in the air during a reshaping counts only for the other two dice" {
+test "a round that was in the air during a reshaping counts only for the player's other dice" {
   var game = cubes()
   thrown_with = game.editions
   game.reshape(:sky, Frozen.of(Shape.cube()))
-  game.record(:copies, thrown_with, nine_six_three)
-  expect duels(game.copies) == [Duel { wins: 1 }, Duel {}, Duel {}]
-  expect game.copies.landings_of(:sky).thrown() == 0
+  for thrower in Thrower.all { game.record(thrower, thrown_with, nine_six_three) }
+  expect game.copies == Tally()
+  expect duels(game.player) == [Duel { wins: 1 }, Duel {}, Duel {}]
+  expect game.player.landings_of(:sky).thrown() == 0
 }
 
 test "records that are recalled replace the player's, and later throws add to them" {
