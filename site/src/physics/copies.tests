@@ -168,3 +168,14 @@ test "the same pats load Sky more than Coral, as they do under Toss" {
     expect share_of(landings.shown[2], landings.counted()).is_near(share, 3.0)
   }
 }
+
+test "after ten pats each, Toss shows those numbers 82%, 75% and 87% of the time" {
+  set_time_limit(120s)
+  tosses = tosses_of([pats([10, 0, 0]), pats([0, 10, 0]), pats([0, 0, 10])], 3000)
+  for at, share in [82.0, 75.0, 87.0] {
+    landings = tosses.landings_of(Die.all[at])
+    expect share_of(landings.shown[at], landings.counted()).is_near(share, 3.0)
+  }
+
+  expect (100.0 - arrow_of(tosses, :honey)).is_near(78.0, 3.0)
+}
