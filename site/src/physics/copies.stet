@@ -5,10 +5,7 @@ import random { Rng }
 import ../putty/mesh { Vector }
 import ../putty/shape { Shape }
 import ../rules/tally { Round }
-import ./body { tick }
-import ./tray { Event, Tray, gathering_place, gathering_time, toss_speed }
-
-const gathering_ticks: Int = (F64(gathering_time.ms()) / 1000.0 / tick).round().to_int_clamped()
+import ./tray { Event, Tray, gathering_place, toss_speed }
 
 // `dice` has the points of each die's shape, since a Shape itself can't be passed to Wasm.
 export fn throw_rounds(dice: [List<Vector>], count: Size, seed: Int) -> List<Round> {
@@ -21,7 +18,7 @@ export fn throw_rounds(dice: [List<Vector>], count: Size, seed: Int) -> List<Rou
 fn toss(edit tray: Tray, edit rng: Rng) -> Round {
   var events = List<Event>()
   tray.scoop(gathering_place)
-  for _ in 0..gathering_ticks { tray.advance(edit events) }
+  while not tray.is_gathered() { tray.advance(edit events) }
   tray.fling_across(toss_speed, edit rng)
   loop {
     tray.advance(edit events)

@@ -14,11 +14,15 @@ const trail_rate = 18.0
 const carry_rate = 22.0
 
 // `trail` lags behind `place`, and the gap between them tells how fast the hand has been moving.
-pub data Hand { place: Vector, trail: Vector }
+// `ticks` is how long it has held the dice.
+pub data Hand { place: Vector, trail: Vector, ticks: Size = 0 }
 
 pub fn Hand.new(place: Vector) -> Hand { Hand { place, trail: place } }
 
-pub fn Hand.advance(edit self) { @trail = @trail.mix(@place, trail_rate * tick) }
+pub fn Hand.advance(edit self) {
+  @trail = @trail.mix(@place, trail_rate * tick)
+  @ticks += 1
+}
 
 // The dice leave a little slower than the hand, so that it takes a real flick to dent them.
 pub fn Hand.velocity(self) -> Vector { (@place - @trail) * (0.7 * trail_rate) }

@@ -30,6 +30,7 @@ const fastest_fling = 52.0
 // Toss and Hurl gather the dice at the left of the tray, and take this long to do it.
 pub const gathering_place = vec3(-3.6, -1.0, hand_height)
 pub const gathering_time = 350ms
+const gathering_ticks = 84
 
 // The hand carries the dice no further than this from the middle, so that they clear the walls.
 const room = vec3(half_width - 3.0, half_depth - 3.0, 100.0)
@@ -110,8 +111,13 @@ pub fn Tray.fling(edit self, velocity: Vector, edit rng: Rng) {
   @start(:thrown)
 }
 
+pub fn Tray.is_gathered(self) -> Bool { @phase is :held(hand) and hand.ticks == gathering_ticks }
+
 // Flings the dice toward the far side, as Toss and Hurl do once they've gathered them.
 pub fn Tray.fling_across(edit self, speed: F64, edit rng: Rng) {
+  // How long the dice were held changes their odds, so it has to be the same for every toss.
+  proved require @is_gathered()
+
   @fling(vec3(speed, speed * (0.4 * rng.float() - 0.05), 0.0), edit rng)
 }
 
