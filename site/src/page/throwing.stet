@@ -1,8 +1,8 @@
 // The state of the tray, and what joins it to the game: dents go one way and new shapes the other.
-import random
+import random { Rng }
 import ../physics/body { tick }
 import ../physics/solid { feet_of }
-import ../physics/tray { Event, Knock, Tray, gathering_place, gathering_time }
+import ../physics/tray { Event, Knock, Tray, gathering_place }
 import ../putty/mesh { Vector }
 import ../putty/molding { knocked }
 import ../rules/dice { Die }
@@ -24,6 +24,9 @@ pub var dented: List<Die> = []
 // Whether the last throw was cut short by a die being molded.
 pub var was_spoiled = false
 
+// How fast the dice are to be thrown, while Toss or Hurl is gathering them.
+var chosen_speed: F64? = none
+
 var rng = random.new(Random.below(1 << 48))
 
 // Time that has passed, but that's too short for a tick.
@@ -37,13 +40,8 @@ tested claim @editions != session.game.editions or Die.all.all(die => {
 pub live needs_frames = @tray.is_moving() or @editions != session.game.editions
 
 pub fn grab(place: Vector) {
-  throw_for_me.stop()
-  scoop(place)
-}
-
-fn scoop(place: Vector) {
   @tray.scoop(place)
-  (@result, @dented, @was_spoiled) = (none, [], false)
+  (@result, @dented, @was_spoiled, @chosen_speed) = (none, [], false, none)
 }
 
 pub fn move_hand(place: Vector) { @tray.move_hand(place) }
@@ -56,13 +54,15 @@ pub fn release() {
 pub fn drop() { @tray.drop() }
 
 // Gathers the dice at the left of the tray, and throws them across it.
-pub action throw_for_me(speed: F64) {
-  restart if running
-
+pub fn throw_for_me(speed: F64) {
   thuds.warm_up()
-  scoop(gathering_place)
-  await sleep(gathering_time)
-  @tray.fling_across(speed, edit @rng)
+  grab(gathering_place)
+  @chosen_speed = speed
+}
+
+// This is given the vars, since a proof can't tell that one is the same each time that it's read.
+fn throw_if_gathered(edit dice: Tray, edit chosen: F64?, edit luck: Rng) {
+  if dice.is_gathered() and chosen.take() is some(speed) { dice.fling_across(speed, edit luck) }
 }
 
 pub fn advance(seconds: F64) {
@@ -70,6 +70,7 @@ pub fn advance(seconds: F64) {
   @spare_seconds += seconds
   while @spare_seconds >= tick {
     @spare_seconds -= tick
+    throw_if_gathered(edit @tray, edit @chosen_speed, edit @rng)
     var events = List<Event>()
     @tray.advance(edit events)
     for event in events {

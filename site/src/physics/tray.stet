@@ -27,9 +27,9 @@ pub const toss_speed = 13.0
 pub const hurl_speed = 48.0
 const fastest_fling = 52.0
 
-// Toss and Hurl gather the dice at the left of the tray, and take this long to do it.
+// Toss and Hurl gather the dice at the left of the tray, and take this long to do it. That's 0.35
+// seconds of the tray's own time, which passes more slowly on a slow device.
 pub const gathering_place = vec3(-3.6, -1.0, hand_height)
-pub const gathering_time = 350ms
 const gathering_ticks = 84
 
 // The hand carries the dice no further than this from the middle, so that they clear the walls.
