@@ -154,9 +154,9 @@ pub fn open_tray() -> BrowserTab {
   tab
 }
 
-pub fn point_in_tray(tab: BrowserTab, across: F64) {
+pub fn point_in_tray(tab: BrowserTab, across: F64, down: F64 = 0.5) {
   box = tab.bounding_box(role(:img, "The tray"))
-  tab.point_at(role(:img, "The tray"), box.width * across, box.height * 0.5)
+  tab.point_at(role(:img, "The tray"), box.width * across, box.height * down)
 }
 
 // Carries the dice from the left of the tray to its middle in this many frames, and lets go.

@@ -313,3 +313,33 @@ test "a pointer that doesn't move dents nothing, whatever the dice were doing" {
     expect tab.is_disabled("Cubes again")
   }
 }
+
+// Holds the dice for a second, carries them steadily over half the tray, lets go and waits for them
+// to land. The page hears of the pointer this many times on the way.
+fn carry(tab: BrowserTab, time: Duration, moves: Int, from: F64 = 0.2, to: F64 = 0.7) {
+  point_in_tray(tab, from, down: 0.55)
+  tab.pointer_down()
+  wait(1s)
+  for move in 1..=moves {
+    wait(time / moves)
+    point_in_tray(tab, from + (to - from) * F64(move) / F64(moves), down: 0.55)
+  }
+
+  tab.pointer_up()
+  expect becomes_true(60s, () => tab.count(css(".tag")) == 3)
+}
+
+test "on a slow device a carry of 0.4 seconds dents nothing, and at full speed one of 0.15 does" {
+  set_time_limit(240s)
+  tab = open_tab("/")
+  tab.set_frame_rate(10)
+  for _ in 0..4 {
+    before = records(tab)
+    carry(tab, 400ms, 4)
+    expect tab.is_disabled("Undo") and records(tab) != before
+  }
+
+  tab.set_frame_rate(60)
+  carry(tab, 150ms, 9)
+  expect tab.has_text(css(".news"), "dented")
+}
