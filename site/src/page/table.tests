@@ -343,3 +343,22 @@ test "on a slow device a carry of 0.4 seconds dents nothing, and at full speed o
   carry(tab, 150ms, 9)
   expect tab.has_text(css(".news"), "dented")
 }
+
+test "whether a fling dents depends on the hand, and not on the frames or how often it's heard" {
+  set_time_limit(480s)
+  tab = open_tab("/")
+  var rng = random.new(1)
+  for _ in 0..10 {
+    tab.set_frame_rate(2 + rng.below(20))
+    (near, far) = (0.1 + 0.1 * rng.float(), 0.6)
+    (from, to) = if rng.below(2) == 0 { (near, far) } else { (1.0 - near, 1.0 - far) }
+    carry(tab, 10ms * (40 + rng.below(30)), 1 + rng.below(12), from: from, to: to)
+    expect tab.is_disabled("Undo")
+  }
+
+  for _ in 0..3 {
+    tab.set_frame_rate(2 + rng.below(20))
+    carry(tab, 100ms, 3 + rng.below(6))
+    expect tab.has_text(css(".news"), "dented")
+  }
+}
