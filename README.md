@@ -78,6 +78,10 @@ What's proved is the rules themselves. The physics, the drawing, the storage and
 - Tested: given the same luck, Toss and Hurl land in the very same places at 4 frames a second as at 60.
 - Tested: no figure is left over from a neighbor's old shape, for a die that's almost always cocked and for a cube beside two slabs.
 
+**A fling is as hard as your hand made it, however slowly the page draws.** Its speed goes by the times at which the browser saw the pointer, mostly over the last tenth of a second. A pointer that's let go within 0.05 seconds of its last move is taken to be still moving.
+- Tested: carrying the dice over half the tray in 0.4 seconds dents nothing, at 2 to 21 frames a second and with Chromium's CPU slowed 4, 6 and 12 times. Doing it in 0.1 seconds dents them, and so does 0.15 at full speed. No fling is faster than the hand ever went.
+- A limit: where the page can't tell how hard a fling was, it's gentle. Between two reports the pointer is taken to have moved steadily, so a flick that's reported as one jump after a rest is spread over that rest. That can happen on a slow device whose browser gives only one move a frame, as it does on a site that's served without HTTPS.
+
 **An arrow is solid only when luck can't well explain its lead,** which is taken to be three standard deviations.
 - Proved: one die is said to beat another exactly when its lead is more than that. The verdict is a circle, either way round, or a die that beats both, exactly when those leads say so. Failing that, it names any die that loses to both.
 - Tested: the arrows and the headline show what was found, a cube's copies are fair, and batches of them vary as independent ones would.
@@ -130,7 +134,7 @@ What's proved is the rules themselves. The physics, the drawing, the storage and
 
 ## The code
 
-It's all in site/src, apart from two scripts that drive the built page: test/words.mjs compares pictures of it, and test/shelf.mjs fills its shelf.
+It's all in site/src, apart from three scripts that drive the built page: test/words.mjs compares pictures of it, test/shelf.mjs fills its shelf, and test/flings.mjs flings its dice on a slowed CPU.
 
 | Folder | What's in it |
 |-|-|

@@ -1,17 +1,11 @@
 #!/usr/bin/env node
 // Tries the largest shelf in the browser's real storage, whose room a page test only pretends to
 // limit. It also checks that molding does no work for the sets.
-import { drag, finish, inPage, left, right, send, top, waitForTheCopies } from "./support/chromium.mjs";
+import { click, drag, finish, inPage, left, pause, right, send, texts, top, waitForTheCopies } from "./support/chromium.mjs";
 
 const faults = [];
 const expect = (isTrue, fault) => isTrue || faults.push(fault);
-const pause = ms => new Promise(resolve => setTimeout(resolve, ms));
-const texts = selector => inPage(selector => [...document.querySelectorAll(selector)].map(it => it.innerText), selector);
 const savedDice = () => inPage(() => localStorage.shapes);
-
-function click(label) {
-  return inPage(label => [...document.querySelectorAll("button")].find(it => (it.ariaLabel ?? it.innerText.trim()) === label).click(), label);
-}
 
 async function reload() {
   await inPage(() => document.querySelector(".shelf").remove());

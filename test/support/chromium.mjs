@@ -57,9 +57,16 @@ export async function inPage(work, ...args) {
   return (await send("Runtime.evaluate", { expression, awaitPromise: true, returnByValue: true })).result.value;
 }
 
+export const pause = ms => new Promise(resolve => setTimeout(resolve, ms));
+export const texts = selector => inPage(selector => [...document.querySelectorAll(selector)].map(it => it.innerText), selector);
+
+export function click(label) {
+  return inPage(label => [...document.querySelectorAll("button")].find(it => (it.ariaLabel ?? it.innerText.trim()) === label).click(), label);
+}
+
 export async function waitForTheCopies() {
   while (!(await inPage(() => document.body?.innerText.includes("4,000 throws of copies")))) {
-    await new Promise(resolve => setTimeout(resolve, 200));
+    await pause(200);
   }
 }
 

@@ -6,6 +6,7 @@ import ../paint/canvas { Pen }
 import ../paint/scene { draw_scene, overview, scene_height, scene_width }
 import ../physics/body { floor }
 import ../physics/hand { hand_height }
+import ../physics/stroke { Stroke }
 import ../physics/tray { hurl_speed, toss_speed }
 import ../putty/mesh { Vector }
 import ../rules/dice { Die }
@@ -24,11 +25,29 @@ fn place_of(event: PointerEvent) -> Vector {
   ray.at(distance)
 }
 
+fn time_of(event: PointerEvent) -> F64 { event.time_stamp / 1000.0 }
+
+// A browser reports a pointer once a frame, but most can also list the moves that led up to that.
+fn moves_in(event: PointerEvent) -> List<PointerEvent> {
+  report = browser.event_of(event.handle)?.as<browser.PointerEvent>() else return [event]
+  moves = report.get_coalesced_events() catch BrowserError(_) { return [event] }
+  if moves.size < 2 { return [event] }
+  moves.map(move => PointerEvent {
+    ..event,
+    x: event.x + move.client_x - event.client_x,
+    y: event.y + move.client_y - event.client_y,
+    client_x: move.client_x,
+    client_y: move.client_y,
+    time_stamp: move.time_stamp,
+  })
+}
+
+// The pointer that's holding the dice, and how it has moved.
+data Holder { id: Int, stroke: Stroke }
+
 pub view Table() {
   var pen: Pen? = none
-
-  // The pointer that's holding the dice.
-  var holder: Int? = none
+  var holder: Holder? = none
 
   task animate {
     run while @pen is not none and throwing.needs_frames
@@ -46,14 +65,22 @@ pub view Table() {
 
   fn grab(event: PointerEvent) {
     if event.button != 0 or @holder is not none { return }
-    @holder = event.id
+    @holder = Holder { id: event.id, stroke: Stroke(place_of(event), time_of(event)) }
     throwing.grab(place_of(event))
   }
 
+  fn carry(event: PointerEvent) {
+    if edit @holder is some(held) and held.id == event.id {
+      for move in moves_in(event) { held.stroke.extend(place_of(move), time_of(move)) }
+      throwing.move_hand(place_of(event))
+    }
+  }
+
   fn let_go(event: PointerEvent, is_thrown: Bool) {
-    if @holder != event.id { return }
+    held = @holder else return
+    if held.id != event.id { return }
     @holder = none
-    if is_thrown { throwing.release() } else { throwing.drop() }
+    if is_thrown { throwing.release(held.stroke.fling_at(time_of(event))) } else { throwing.drop() }
   }
 
   fn throw_at(speed: F64) {
@@ -88,7 +115,7 @@ pub view Table() {
       aria-label="The tray"
       on.mount={@pen = element.get_context("2d")}
       on.pointerdown={grab(event)}
-      on.pointermove={if @holder == event.id { throwing.move_hand(place_of(event)) }}
+      on.pointermove={carry(event)}
       on.pointerup={let_go(event, true)}
       on.pointercancel={let_go(event, false)}
     ></canvas>

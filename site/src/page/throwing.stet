@@ -46,9 +46,9 @@ pub fn grab(place: Vector) {
 
 pub fn move_hand(place: Vector) { @tray.move_hand(place) }
 
-pub fn release() {
+pub fn release(velocity: Vector) {
   thuds.warm_up()
-  @tray.release(edit @rng)
+  @tray.release(velocity, edit @rng)
 }
 
 pub fn drop() { @tray.drop() }

@@ -9,23 +9,11 @@ pub const hand_height = 3.0
 // The dice's weight keeps them a little below the hand.
 pub const carried_height = hand_height - 0.15
 
-// How quickly, in parts a second, the hand's trail catches up with it, and the dice do.
-const trail_rate = 18.0
+// How quickly, in parts a second, the dice catch up with the hand.
 const carry_rate = 22.0
 
-// `trail` lags behind `place`, and the gap between them tells how fast the hand has been moving.
 // `ticks` is how long it has held the dice.
-pub data Hand { place: Vector, trail: Vector, ticks: Size = 0 }
-
-pub fn Hand.new(place: Vector) -> Hand { Hand { place, trail: place } }
-
-pub fn Hand.advance(edit self) {
-  @trail = @trail.mix(@place, trail_rate * tick)
-  @ticks += 1
-}
-
-// The dice leave a little slower than the hand, so that it takes a real flick to dent them.
-pub fn Hand.velocity(self) -> Vector { (@place - @trail) * (0.7 * trail_rate) }
+pub data Hand { place: Vector, ticks: Size = 0 }
 
 // Draws a die toward its seat in the hand, where it tumbles slowly. `room` limits how far the seats
 // follow the hand from the origin.

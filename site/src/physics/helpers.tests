@@ -1,6 +1,7 @@
 // Plays with the tray as the page does, for the tests that need no browser.
 import random { Rng }
 import vectors { vec3 }
+import ../putty/mesh { Vector }
 import ../putty/molding { knocked, patted }
 import ../putty/shape { Shape }
 import ../rules/tally { Round }
@@ -30,7 +31,7 @@ pub fn press_for(edit play: Play, ticks: Int) -> Round {
   var events = List<Event>()
   play.tray.scoop(vec3(12.0 * play.rng.float() - 6.0, 9.0 * play.rng.float() - 4.5, hand_height))
   for _ in 0..ticks { play.tray.advance(edit events) }
-  play.tray.release(edit play.rng)
+  play.tray.release(Vector.zero(), edit play.rng)
   play_out(edit play)
 }
 

@@ -73,10 +73,10 @@ pub fn Tray.is_moving(self) -> Bool {
 
 // Scoops up the dice. A throw that was under way is abandoned.
 pub fn Tray.scoop(edit self, place: Vector) {
-  // The hand starts at rest, even if another had the dice.
-  claim @phase is :held(hand) and identical(hand.place, place) and identical(hand.trail, place)
+  // The hand starts afresh, even if another had the dice.
+  claim @phase is :held(hand) and identical(hand.place, place) and hand.ticks == 0
 
-  @phase = :held(Hand(place))
+  @phase = :held(Hand { place })
 }
 
 // Moves the hand, if the dice are held.
@@ -86,11 +86,11 @@ pub fn Tray.move_hand(edit self, place: Vector) {
   if edit @phase is :held(hand) { hand.place = place }
 }
 
-// Lets go of the dice at the hand's own speed, if they're held.
-pub fn Tray.release(edit self, edit rng: Rng) {
+// Lets go of the dice, if they're held.
+pub fn Tray.release(edit self, velocity: Vector, edit rng: Rng) {
   claim if (old @phase) is :held(_) { @phase is :thrown } else { identical(self, old self) }
 
-  if @phase is :held(hand) { @fling(hand.velocity(), edit rng) }
+  if @phase is :held(_) { @fling(velocity, edit rng) }
 }
 
 // The dice always get a hop and a spin, so that they can't be placed on a chosen face.
@@ -190,7 +190,7 @@ pub fn Tray.advance(edit self, edit events: List<Event>) {
 }
 
 fn Tray.move_pieces(edit self) {
-  if edit @phase is :held(hand) { hand.advance() }
+  if edit @phase is :held(hand) { hand.ticks += 1 }
   for at, edit piece in @pieces {
     if @phase is :held(hand) { hand.carry(edit piece.body, at, room) }
 

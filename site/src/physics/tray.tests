@@ -1,6 +1,7 @@
 import ../putty/molding { knocked, pinched, thumbed }
 import ../rules/dice { Face }
 import ./helpers { play_with, press_for, random_turn, roll_out }
+import ./stroke { Stroke }
 
 const up = vec3(0.0, 0.0, 1.0)
 
@@ -126,17 +127,20 @@ test "a throw doesn't count if it's scooped up, dropped or remolded before it se
 
 test "dice leave the hand the way that it was moving, and hardly move if it had stopped" {
   var tray = tray_of(Shape.cube()), rng = random.new(1)
+  var stroke = Stroke(vec3(-3.0, 0.0, 3.0), 0.0)
   tray.scoop(vec3(-3.0, 0.0, 3.0))
   for step in 0..20 {
-    tray.move_hand(vec3(0.3 * F64(step) - 3.0, 0.0, 3.0))
+    place = vec3(0.3 * F64(step) - 3.0, 0.0, 3.0)
+    stroke.extend(place, 4.0 * tick * F64(step))
+    tray.move_hand(place)
     _ = tray.run(4.5 * tick)
   }
 
   var paused = copy tray
-  tray.release(edit rng)
+  tray.release(stroke.fling_at(80.0 * tick), edit rng)
   expect tray.pieces.all(piece => 6.0 < piece.body.velocity.x < 16.0)
   _ = paused.run(0.4)
-  paused.release(edit rng)
+  paused.release(stroke.fling_at(80.0 * tick + 0.4), edit rng)
   expect paused.pieces.all(piece => piece.body.velocity.x.abs() < 4.6)
 }
 
