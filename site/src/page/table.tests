@@ -362,3 +362,89 @@ test "whether a fling dents depends on the hand, and not on the frames or how of
     expect tab.has_text(css(".news"), "dented")
   }
 }
+
+const the_tray = css(".tray canvas")
+
+fn open_on_phone() -> BrowserTab {
+  tab = open_tray()
+  tab.resize(390, 800)
+  tab
+}
+
+fn toss(tab: BrowserTab) {
+  tab.click("Toss")
+  _ = settle(tab)
+}
+
+// Puts a finger on the tray at these shares of its width and height, and takes it through `moves`.
+// Each is some pixels to the right and down, and how long that takes. This returns how far down the
+// page scrolled.
+fn swipe(tab: BrowserTab, from: (F64, F64), moves: [(F64, F64, Duration)]) -> F64 {
+  size = tab.bounding_box(the_tray)
+  var x = size.width * from.0, y = size.height * from.1
+  tab.finger_down(the_tray, x, y)
+  first_top = tab.bounding_box(the_tray).y
+  for (right, down, time) in moves {
+    for _ in 0..4 {
+      wait(time / 4)
+      (x, y) = (x + right / 4.0, y + down / 4.0)
+      tab.finger_move(the_tray, x, y + first_top - tab.bounding_box(the_tray).y)
+    }
+  }
+
+  tab.finger_up()
+  first_top - tab.bounding_box(the_tray).y
+}
+
+// The tags, the records and the words about the last throw.
+fn last_throw(tab: BrowserTab) -> List<Text> { tab.texts(css(".tag, .results")) }
+
+test "a swipe up or down the tray scrolls the page, and a throw that's rolling still counts" {
+  set_time_limit(240s)
+  tab = open_on_phone()
+  for _ in 0..3 { toss(tab) }
+  before = last_throw(tab)
+  for (start, down, time) in [(0.9, -200.0, 100ms), (0.3, 200.0, 100ms), (0.9, -200.0, 2s)] {
+    scrolled = swipe(tab, (0.5, start), [(0.0, down, time)])
+    wait(3s)
+    expect tab.is_disabled("Undo") and tab.is_disabled("Cubes again") and last_throw(tab) == before
+    expect scrolled.is_near(-down, 50.0)
+  }
+
+  // The dice take 350 ms to be gathered, and then roll.
+  for delay in [100ms, 600ms] {
+    tab.click("Clear my throws")
+    tab.click("Toss")
+    wait(delay)
+    expect swipe(tab, (0.5, 0.9), [(0.0, -200.0, 100ms)]) > 150.0
+    shown = settle(tab)
+    wait(3s)
+    expect records(tab) == check_bouts(tab, shown) and records(tab) != no_throws
+  }
+}
+
+test "a tap, a finger that sets off sideways and a mouse that goes straight up all throw" {
+  set_time_limit(240s)
+  tab = open_on_phone()
+  expect swipe(tab, (0.5, 0.5), []) == 0.0
+  _ = settle(tab)
+  expect records(tab) != no_throws and tab.is_disabled("Undo")
+
+  before = records(tab)
+  expect swipe(tab, (0.2, 0.8), [(40.0, 0.0, 200ms), (0.0, -150.0, 1s)]) == 0.0
+  _ = settle(tab)
+  expect records(tab) != before and tab.is_disabled("Undo")
+
+  tab.click("Clear my throws")
+  point_in_tray(tab, 0.5, down: 0.9)
+  tab.pointer_down()
+  wait(400ms)
+  point_in_tray(tab, 0.5, down: 0.4)
+  tab.pointer_up()
+  _ = settle(tab)
+  expect records(tab) != no_throws
+
+  expect swipe(tab, (0.2, 0.55), [(tab.bounding_box(the_tray).width / 2.0, 0.0, 100ms)]) == 0.0
+  _ = settle(tab)
+  expect tab.has_text(css(".news"), "dented")
+}
