@@ -365,9 +365,10 @@ test "whether a fling dents depends on the hand, and not on the frames or how of
 
 const the_tray = css(".tray canvas")
 
+// The window is tall, so that a finger has room above and below the tray.
 fn open_on_phone() -> BrowserTab {
   tab = open_tray()
-  tab.resize(390, 800)
+  tab.resize(390, 1400)
   tab
 }
 
@@ -447,4 +448,26 @@ test "a tap, a finger that sets off sideways and a mouse that goes straight up a
   expect swipe(tab, (0.2, 0.55), [(tab.bounding_box(the_tray).width / 2.0, 0.0, 100ms)]) == 0.0
   _ = settle(tab)
   expect tab.has_text(css(".news"), "dented")
+}
+
+test "a finger that sets off more up or down than sideways changes nothing, whatever it does next" {
+  set_time_limit(240s)
+  tab = open_on_phone()
+  toss(tab)
+  before = last_throw(tab)
+  var rng = random.new(1)
+  for _ in 0..8 {
+    // Each swipe up is followed by one down, which keeps the tray in sight.
+    distance = 60.0 + 90.0 * rng.float()
+    for down in [-distance, distance] {
+      right = down * (1.5 * rng.float() - 0.75)
+      tremble = (6.0 * rng.float() - 3.0, 0.0, 400ms * rng.below(3))
+      setting_off = (right, down, 20ms * (1 + rng.below(20)))
+      turn = (240.0 * rng.float() - 120.0 - right, 0.0, 20ms * (1 + rng.below(5)))
+      from = (0.4 + 0.2 * rng.float(), 0.3 + 0.6 * rng.float())
+      scrolled = swipe(tab, from, [tremble, setting_off, turn])
+      wait(200ms)
+      expect last_throw(tab) == before and tab.is_disabled("Undo") and scrolled * down < 0.0
+    }
+  }
 }
