@@ -3,7 +3,7 @@
 Coral (2, 4, 9) tends to beat Honey (1, 6, 8), which tends to beat Sky (3, 5, 7), which tends to beat Coral. But these dice are putty. Squash one, and thousands of copies are thrown in the background while three arrows show what has become of the circle.
 
 - **Pinch** a face for a slab or an edge for a wedge, or pull outward for a bar. **Thumb** leaves dents and lumps. Press a number under a die to pat it a little flatter. Two fingers and the keyboard work too.
-- **Fling** the dice across the tray, or press Toss. A hard fling, or Hurl, leaves dents, which Undo takes back. The browser remembers how your own throws have gone.
+- **Fling** the dice across the tray, or press Toss. By finger, set off sideways, since up or down scrolls the page. A hard fling, or Hurl, leaves dents, which Undo takes back. The browser remembers how your own throws have gone.
 - **Five puzzles** ask for things such as a circle that runs backward. The browser remembers them, and the dice's shapes.
 - **Keep** sets of dice on a shelf, to compare, take down again or pass to a friend as a file.
 
@@ -78,6 +78,9 @@ What's proved is the rules themselves. The physics, the drawing, the storage and
 - Tested: given the same luck, Toss and Hurl land in the very same places at 4 frames a second as at 60.
 - Tested: no figure is left over from a neighbor's old shape, for a die that's almost always cocked and for a cube beside two slabs.
 
+**Scrolling from the tray never changes a die or a record.** A finger that sets off more up or down than sideways scrolls the page and does nothing else, so a throw that's rolling still counts. A tap throws, and so does a finger that sets off sideways, which may then turn any way. A mouse throws in any direction.
+- Tested: each of those in Chromium at a width of 390, and drawn swipes of many slants and speeds that rest first or turn later. No real phone has been tried.
+
 **A fling is as hard as your hand made it, however slowly the page draws.** Its speed goes by the times at which the browser saw the pointer, mostly over the last tenth of a second. A pointer that's let go within 0.05 seconds of its last move is taken to be still moving.
 - Tested: carrying the dice over half the tray in 0.4 seconds dents nothing, at 2 to 21 frames a second and with Chromium's CPU slowed 4, 6 and 12 times. Doing it in 0.1 seconds dents them, and so does 0.15 at full speed. No fling is faster than the hand ever went.
 - A limit: where the page can't tell how hard a fling was, it's gentle. Between two reports the pointer is taken to have moved steadily, so a flick that's reported as one jump after a rest is spread over that rest. That can happen on a slow device whose browser gives only one move a frame, as it does on a site that's served without HTTPS.
@@ -115,6 +118,7 @@ What's proved is the rules themselves. The physics, the drawing, the storage and
 - The copies take no dents, so each throw of them is a trial of the very same shapes.
 - Each die keeps its own place in the hand, so the same pats don't load each die alike. After three, five and ten pats, Sky's 7s come up 52%, 64% and 87% of the time, where Coral's number would come up 48%, 57% and 81%.
 - The arrows count only copies. Your own throws are tallied under the tray.
+- A finger has set off once it has gone 16 pixels, and doesn't scoop up the dice until then. If it's lifted sooner it's a tap, however long it was down, and even if it was meant to stop the page from coasting. A pen counts as a finger, since browsers scroll for it too.
 - A throw during which you mold a die, or scoop the dice up again, doesn't count.
 - A die moves as a rigid body on springy contacts. Its jiggle is only drawn, and doesn't affect how it lands.
 - A throw that dents a die counts for the shape that it lands in. That's at most one bout in each duel, since the next dent clears it.

@@ -163,7 +163,7 @@ main > header p { color: var(--muted-foreground) }
 
 /* The top of the tray's canvas is clear, so it can tuck under the text above. */
 .tray { position: relative; margin-top: -6% }
-.tray canvas { display: block; width: 100%; touch-action: none; cursor: grab }
+.tray canvas { display: block; width: 100%; touch-action: pan-y; cursor: grab }
 .tray.held canvas { cursor: grabbing }
 
 .tag {

@@ -2,6 +2,7 @@
 import browser
 import icons { Icon }
 import vectors { vec2 }
+import ../paint/camera { Spot }
 import ../paint/canvas { Pen }
 import ../paint/scene { draw_scene, overview, scene_height, scene_width }
 import ../physics/body { floor }
@@ -42,8 +43,18 @@ fn moves_in(event: PointerEvent) -> List<PointerEvent> {
   })
 }
 
-// The pointer that's holding the dice, and how it has moved.
-data Holder { id: Int, stroke: Stroke }
+// A finger has set off once it has gone this many pixels. Chromium decides whether to scroll by 15,
+// and the page mustn't scoop up the dice before that.
+const longest_tap = 16.0
+
+fn spot_in_window(event: PointerEvent) -> Spot { vec2(event.client_x, event.client_y) }
+
+// The pointer that's down on the tray, and how it has moved. A finger may have come to scroll, so
+// it leaves the dice alone, `waiting_at` where it came down, until it's lifted or sets off
+// sideways.
+data Holder { id: Int, stroke: Stroke, waiting_at: Spot? = none }
+
+fn Holder.has_dice(self) -> Bool { @waiting_at is none }
 
 pub view Table() {
   var pen: Pen? = none
@@ -63,24 +74,55 @@ pub view Table() {
     }
   }
 
-  fn grab(event: PointerEvent) {
+  fn press(event: PointerEvent) {
     if event.button != 0 or @holder is not none { return }
-    @holder = Holder { id: event.id, stroke: Stroke(place_of(event), time_of(event)) }
-    throwing.grab(place_of(event))
-  }
+    stroke = Stroke(place_of(event), time_of(event))
 
-  fn carry(event: PointerEvent) {
-    if edit @holder is some(held) and held.id == event.id {
-      for move in moves_in(event) { held.stroke.extend(place_of(move), time_of(move)) }
-      throwing.move_hand(place_of(event))
+    // A browser scrolls for a pen as it does for a finger.
+    if event.touch or event.pen {
+      @holder = Holder { id: event.id, stroke, waiting_at: spot_in_window(event) }
+    } else {
+      @holder = Holder { id: event.id, stroke }
+      throwing.grab(place_of(event))
     }
   }
 
-  fn let_go(event: PointerEvent, is_thrown: Bool) {
+  fn follow(move: PointerEvent) {
+    var held = @holder else return
+    if held.id != move.id { return }
+    held.stroke.extend(place_of(move), time_of(move))
+    if held.waiting_at is some(start) {
+      travel = spot_in_window(move) - start
+      if travel.length() >= longest_tap {
+        if travel.y.abs() > travel.x.abs() {
+          @holder = none
+          return
+        }
+
+        held.waiting_at = none
+        throwing.grab(place_of(move))
+      }
+    } else {
+      throwing.move_hand(place_of(move))
+    }
+
+    @holder = held
+  }
+
+  fn let_go(event: PointerEvent) {
     held = @holder else return
     if held.id != event.id { return }
     @holder = none
-    if is_thrown { throwing.release(held.stroke.fling_at(time_of(event))) } else { throwing.drop() }
+    if not held.has_dice() { throwing.grab(place_of(event)) }
+    throwing.release(held.stroke.fling_at(time_of(event)))
+  }
+
+  // This is also what happens when the browser takes a finger, to scroll.
+  fn cancel(event: PointerEvent) {
+    held = @holder else return
+    if held.id != event.id { return }
+    @holder = none
+    if held.has_dice() { throwing.drop() }
   }
 
   fn throw_at(speed: F64) {
@@ -104,20 +146,25 @@ pub view Table() {
       </button>
     </div>
     <p class="muted">
-      "Or press on the tray to scoop up the dice, and fling them. Hard knocks leave dents."
+      "Or press on the tray to scoop up the dice, and fling them. "
+      "By finger, set off sideways, since up or down scrolls. Hard knocks leave dents."
     </p>
   </div>
-  <div class="tray" class.held={@holder is not none}>
+  <div class="tray" class.held={@holder is some(held) and held.has_dice()}>
     <canvas
       width={scene_width * 2.0}
       height={scene_height * 2.0}
       role="img"
       aria-label="The tray"
       on.mount={@pen = element.get_context("2d")}
-      on.pointerdown={grab(event)}
-      on.pointermove={carry(event)}
-      on.pointerup={let_go(event, true)}
-      on.pointercancel={let_go(event, false)}
+      on.pointerdown={press(event)}
+      on.pointermove={
+        if @holder is not none {
+          for move in moves_in(event) { follow(move) }
+        }
+      }
+      on.pointerup={let_go(event)}
+      on.pointercancel={cancel(event)}
     ></canvas>
     for die in Die.all {
       landing = throwing.result?.of(die) else continue

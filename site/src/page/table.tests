@@ -178,7 +178,9 @@ test "dice that are held, or dropped by a touch that's canceled, aren't counted"
   set_time_limit(120s)
   tab = open_tray()
   tab.finger_down(role(:img, "The tray"), 200.0, 200.0)
+  tab.finger_move(role(:img, "The tray"), 260.0, 200.0)
   wait(2s)
+  expect tab.count(css(".tray.held")) == 1
   tab.cancel_touch()
   wait(3s)
   expect records(tab) == no_throws and tab.count(css(".tag, .tray.held")) == 0
