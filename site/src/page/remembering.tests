@@ -1,8 +1,8 @@
 import random
 import test_tabs { BrowserTab, becomes_true, css, wait }
 import ../helpers {
-  bouts, dice_text, figures, fling, keep, names, no_throws, open_file, open_slowly, open_tray, pat,
-  records, wait_for_the_copies,
+  bouts, dice_text, figures, fling, keep, marked, names, no_throws, open_file, open_slowly,
+  open_tray, pat, records, wait_for_the_copies,
 }
 import ../putty/shape { Shape }
 
@@ -209,6 +209,52 @@ test "throws of a shape that there was no room for aren't credited to the shape 
   model.reshape(0)
   expect records(tab) == model.records() and records(tab) != no_throws
   expect tab.is_disabled("Cubes again")
+}
+
+test "the first throw that there's room for stores the dice and the ticks that had none" {
+  set_time_limit(300s)
+  tab = open_tray()
+  tab.set_storage_full(true)
+  pat(tab, "Coral's 2s", 10)
+  wait_for_the_copies(tab)
+  var model = Model {}
+  model.toss(tab)
+  expect warnings(tab) == 1 and tab.texts(css(".solved h3")) == ["Kingmaker (solved)"]
+  tab.set_storage_full(false)
+
+  // This is as if another tab had solved a puzzle meanwhile.
+  var ticks: List<Text> = ["Kingmaker (solved)"]
+  if each(false, true) {
+    tab.store(:local, "solved", `{"names":["loaded"]}`)
+    ticks.insert(0, "Loaded (solved)")
+  }
+
+  model.toss(tab, 2)
+  tab.reload()
+  expect records(tab) == model.records() and tab.is_enabled("Cubes again")
+  expect tab.texts(css(".solved h3")) == ticks and bouts(tab).all(count => count <= 50)
+}
+
+test "a tab whose dice had no room takes those that another tab has stored since" {
+  set_time_limit(300s)
+  tabs = [open_tray(), open_tray()]
+  for tab in tabs { tab.set_storage_full(true) }
+  pat(tabs[0], "Coral's 2s", 10)
+  var cleared = Model {}, model = Model {}
+  cleared.toss(tabs[0])
+  for tab in tabs { tab.set_storage_full(false) }
+  pat(tabs[1], "Sky's 7s", 5)
+  expect_all_to_show(tabs, model)
+  flat_sky = dice_text(tabs[1])
+  keep(tabs[1], "Flat Sky")
+  wait(100ms)
+  expect tabs.all(tab => marked(tab) == ["Flat Sky"]) and tabs[0].is_disabled("Undo")
+
+  model.toss(tabs[0])
+  expect_all_to_show(tabs, model)
+  for tab in tabs { tab.reload() }
+  expect_all_to_show(tabs, model)
+  expect dice_text(tabs[0]) == flat_sky and model != Model {}
 }
 
 test "two tabs that take turns add to the same records" {
