@@ -1,7 +1,7 @@
 import random
 import test_tabs { BrowserTab, becomes_true, css, wait }
 import ../helpers {
-  bouts, dice_text, figures, fling, keep, marked, names, no_throws, open_file, open_slowly,
+  bouts, covers, dice_text, figures, fling, keep, marked, names, no_throws, open_file, open_slowly,
   open_tray, pat, records, wait_for_the_copies,
 }
 import ../putty/shape { Shape }
@@ -255,6 +255,47 @@ test "a tab whose dice had no room takes those that another tab has stored since
   for tab in tabs { tab.reload() }
   expect_all_to_show(tabs, model)
   expect dice_text(tabs[0]) == flat_sky and model != Model {}
+}
+
+// Which dice a tab shows as patted flat on their highest numbers.
+fn flat_dice(tab: BrowserTab) -> List<Bool> {
+  Die.all.map(die => covers(tab, die.label, (72.0, 145.0)))
+}
+
+// The dice that are stored, and each tab's own if they've had no room since.
+data Dice { stored: List<Bool> = [false, false, false], unsaved: [List<Bool>?; 2] = [none, none] }
+
+fn Dice.of_tab(self, at: Int) -> List<Bool> { @unsaved[at] else @stored }
+
+test "whenever room comes and goes, a throw that has some leaves every tab as a reload would" {
+  set_time_limit(480s)
+  tabs = [open_tray(), open_tray()]
+  for tab in tabs { tab.set_reduced_motion(true) }
+  var dice = Dice {}, rng = random.new(each(0..3))
+  for die in Die.all {
+    for _ in 0..2 {
+      (at, is_full) = (rng.below(2), rng.below(4) > 0)
+      var molded = dice.of_tab(at)
+      if replace(edit molded[Int(die)], true) { continue }
+      for tab in tabs { tab.set_storage_full(is_full) }
+      pat(tabs[at], "{die.label}'s {die.numbers[2]}s", 6)
+      if is_full { dice.unsaved[at] = molded } else { dice = Dice { stored: molded } }
+      wait(100ms)
+      expect tabs.map(flat_dice) == [dice.of_tab(0), dice.of_tab(1)]
+    }
+
+    for tab in tabs { tab.set_storage_full(false) }
+    at = rng.below(2)
+    tabs[at].click("Toss")
+    expect becomes_true(10s, () => tabs[at].count(css(".tag")) == 3)
+    if dice.unsaved[at] is some(molded) { dice = Dice { stored: molded } }
+    wait(100ms)
+    expect tabs.map(flat_dice) == [dice.of_tab(0), dice.of_tab(1)]
+
+    thrown = records(tabs[at])
+    tabs[at].reload()
+    expect flat_dice(tabs[at]) == dice.stored and records(tabs[at]) == thrown
+  }
 }
 
 test "two tabs that take turns add to the same records" {
