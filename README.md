@@ -22,7 +22,7 @@ The three records under the tray count every Toss, Hurl and fling. They come bac
 - **Reshaping a die** clears its two records for good. Undo brings back the shape, and not them.
 - **Clear my throws** sets all three to 0–0, in every tab and for good, without asking. It's disabled while they're all 0–0, and touches nothing else. A throw that's rolling counts when it lands.
 - **A record that can't be read** from the browser's storage starts at 0–0, and costs nothing else.
-- **If the browser has no room,** the page goes on counting, and says once that your throws won't be remembered.
+- **If the browser has no room,** the page goes on counting, and says once that your throws won't be remembered. The next throw that there's room for also stores the dice and any ticks that had none. If another tab has stored dice since, both tabs take those. Ticks are added to the other tabs', so none is lost.
 
 No throw is counted twice, however many reloads or tabs there are. Your own throws never move an arrow, measure a set or solve a puzzle, though a dent that one leaves reshapes the die like any other.
 
@@ -89,12 +89,13 @@ What's proved is the rules themselves. The physics, the drawing, the storage and
 - Proved: one die is said to beat another exactly when its lead is more than that. The verdict is a circle, either way round, or a die that beats both, exactly when those leads say so. Failing that, it names any die that loses to both.
 - Tested: the arrows and the headline show what was found, a cube's copies are fair, and batches of them vary as independent ones would.
 
-**A puzzle is solved when the copies do what its card asks,** once each duel has had 4,000 bouts, including those with a cocked die. Percentages are compared as the page shows them, so 89.5% is 90%. Cocked throws are left out of Loaded's 90% and Tight circle's 58%, and Loaded also needs that same die to be cocked 10% of the time or less. A puzzle that's been solved stays solved, if the browser has room to remember it.
+**A puzzle is solved when the copies do what its card asks,** once each duel has had 4,000 bouts, including those with a cocked die. Percentages are compared as the page shows them, so 89.5% is 90%. Cocked throws are left out of Loaded's 90% and Tight circle's 58%, and Loaded also needs that same die to be cocked 10% of the time or less. A puzzle that's been solved stays solved, if the browser has room to remember it then or at a later throw.
 - Proved: the copies' tallies solve a puzzle exactly when they meet those terms, and a percentage is rounded to the nearest. A die that solves Loaded shows its number in at least 80% of its copies, cocked ones included.
 - Tested: each puzzle can be solved in the way that its hint suggests, and the page remembers those that were.
 
 **The dice keep their dents.**
 - Tested: after every event of every page test, a reload would bring back the dice that are on the page. Two tabs that take turns lose none of each other's work.
+- Dice that there's no room for are the exception. They show only in their own tab, until its next throw or change that there is room for, or until another tab stores dice, which replace them. That's tested against a plain model of two tabs, and in real storage that has room for the records and not for the dice.
 
 **A kept set or solution comes back exactly as it was kept, and no set leaves the shelf unless you remove it.**
 - Proved: Keep makes a set of those very shapes, exactly when the shelf has fewer than 12 sets, the shapes are new to it and the name is allowed. Open does the same, but never refuses a file for its name, and always gives the set an allowed one. Renaming changes only the name, and measuring only the figures.
@@ -138,7 +139,7 @@ What's proved is the rules themselves. The physics, the drawing, the storage and
 
 ## The code
 
-It's all in site/src, apart from three scripts that drive the built page: test/words.mjs compares pictures of it, test/shelf.mjs fills its shelf, and test/flings.mjs flings its dice on a slowed CPU.
+It's all in site/src, apart from four scripts that drive the built page: test/words.mjs compares pictures of it, test/shelf.mjs fills its shelf, test/room.mjs fills its storage, and test/flings.mjs flings its dice on a slowed CPU.
 
 | Folder | What's in it |
 |-|-|

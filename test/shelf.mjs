@@ -1,17 +1,11 @@
 #!/usr/bin/env node
 // Tries the largest shelf in the browser's real storage, whose room a page test only pretends to
 // limit. It also checks that molding does no work for the sets.
-import { click, drag, finish, inPage, left, pause, right, send, texts, top, waitForTheCopies } from "./support/chromium.mjs";
+import { click, drag, fillStorage, finish, inPage, left, makeRoom, pause, reload, right, texts, top, waitForTheCopies } from "./support/chromium.mjs";
 
 const faults = [];
 const expect = (isTrue, fault) => isTrue || faults.push(fault);
 const savedDice = () => inPage(() => localStorage.shapes);
-
-async function reload() {
-  await inPage(() => document.querySelector(".shelf").remove());
-  await send("Page.reload");
-  while ((await texts(".shelf").catch(() => [])).length === 0) await pause(50);
-}
 
 // A pinch of each die leaves no point at a round number, so a set's text is as long as they get.
 async function batter(count) {
@@ -33,16 +27,11 @@ for (let count = 0; count < 11; count++) {
 // The twelfth is refused while something else has taken all the room.
 await batter(11);
 kept.push(await savedDice());
-await inPage(() => {
-  for (let size = 1 << 20, count = 0; size > 1000; ) {
-    try { localStorage.setItem(`filler${count++}`, "x".repeat(size)); } catch { size >>= 1; }
-  }
-});
-
+await fillStorage();
 await click("Keep");
 expect((await texts(".refusal")).join().includes("no room"), "Keep didn't say that there's no room");
 expect((await texts(".shelf h3")).length === 11, "A set shows that there was no room for");
-await inPage(() => Object.keys(localStorage).filter(key => key.startsWith("filler")).forEach(key => localStorage.removeItem(key)));
+await makeRoom();
 await click("Keep");
 
 // A solution is about as long as a set, and five of them have to fit beside the twelve.

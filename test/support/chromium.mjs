@@ -70,6 +70,28 @@ export async function waitForTheCopies() {
   }
 }
 
+export async function reload() {
+  await inPage(() => document.querySelector(".shelf").remove());
+  await send("Page.reload");
+  while ((await texts(".shelf").catch(() => [])).length === 0) await pause(50);
+}
+
+// This leaves room for some hundreds of characters, which is enough for records and not for dice.
+export function fillStorage() {
+  return inPage(() => {
+    localStorage.spare = "x".repeat(500);
+    for (let size = 1 << 20, count = 0; size > 100; ) {
+      try { localStorage.setItem(`filler${count++}`, "x".repeat(size)); } catch { size >>= 1; }
+    }
+
+    localStorage.removeItem("spare");
+  });
+}
+
+export function makeRoom() {
+  return inPage(() => Object.keys(localStorage).filter(key => key.startsWith("filler")).forEach(key => localStorage.removeItem(key)));
+}
+
 export function resize(width) {
   return send("Emulation.setDeviceMetricsOverride", { width, height: 1200, deviceScaleFactor: 1, mobile: false });
 }

@@ -1,32 +1,25 @@
 // The puzzles, and which of them have been solved in this browser.
 import icons { Icon }
-import json { Json }
-import storage
 import widgets/toasts
 import ../rules/game { Shapes }
 import ../rules/puzzles { Puzzle }
 import ./session
 import ./shelving
 import ./solutions
-
-data Solved { names: List<Text> = [] }
-Solved is Json
+import ./ticks
 
 pub view Puzzles() {
-  live saved = storage.slot("solved", Solved {})
-  live ticked = Puzzle.all.filter(puzzle => @saved.value.names.has(puzzle.name))
-
   // A crash can lose a tick and spare its solution.
-  live solved = Puzzle.all.filter(puzzle => @ticked.has(puzzle) or solutions.of(puzzle) is not none)
+  live solved =
+    Puzzle.all.filter(puzzle => ticks.ticked.has(puzzle) or solutions.of(puzzle) is not none)
   live solved_now = Puzzle.all.filter(puzzle => puzzle.is_solved_by(session.game))
 
   task celebrate {
     restart on @solved_now
 
     for puzzle in @solved_now {
-      if @ticked.has(puzzle) { continue }
-      name = puzzle.name
-      @saved.change(it => it.names.push(name))
+      if ticks.ticked.has(puzzle) { continue }
+      ticks.add(puzzle)
       toasts.show("You solved {puzzle.title}!", kind: :success)
     }
   }

@@ -196,21 +196,6 @@ test "records that are cleared while there's no room stay cleared" {
   expect records(tab) == model.records() and tab.is_disabled("Cubes again")
 }
 
-test "throws of a shape that there was no room for aren't credited to the shape that comes back" {
-  set_time_limit(120s)
-  tab = open_tray()
-  tab.set_storage_full(true)
-  pat(tab, "Coral's 2s", 2)
-  tab.set_storage_full(false)
-  var model = Model {}
-  model.toss(tab, 2)
-  expect warnings(tab) == 1
-  tab.reload()
-  model.reshape(0)
-  expect records(tab) == model.records() and records(tab) != no_throws
-  expect tab.is_disabled("Cubes again")
-}
-
 test "the first throw that there's room for stores the dice and the ticks that had none" {
   set_time_limit(300s)
   tab = open_tray()

@@ -12,6 +12,7 @@ import ../rules/game { Editions, Game, Shapes }
 import ../rules/standing { is_complete }
 import ../rules/tally { Duel, Round }
 import ./remembering
+import ./ticks
 
 const rounds_per_batch = 50
 
@@ -23,9 +24,15 @@ const batch_time = 40ms
 data SavedShapes { dice: List<List<Vector>> = [] }
 SavedShapes is Json
 
-live saved = storage.slot("shapes", SavedShapes {}, on.outside_change: follow_other_tab())
+const dice_key = "shapes"
+
+live saved = storage.slot(dice_key, SavedShapes {}, on.outside_change: follow_other_tab())
 live saved_shapes = shapes_in(@saved.value)
 live other_tabs = storage.watch(remembering.prefix, on.outside_change: catch_up())
+live other_dice = storage.watch(dice_key, on.outside_change: if @saved.has_failed { catch_up() })
+
+// The dice's text that was left in storage when there was last no room for this tab's.
+var left_in_storage: Text? = none
 
 pub var game = remembered_game(@saved_shapes)
 var history = undo.History<Shapes>.new(max_steps: 100)
@@ -74,8 +81,21 @@ fn follow_other_tab() {
 
 // A tab may not have heard of another's latest dice or throws.
 fn catch_up() {
+  if @saved.has_failed and dice_stored_since() is some(theirs) { save(theirs) }
   @saved.read_again()
   follow_other_tab()
+}
+
+// A slot whose save has failed keeps its own value and no longer hears of other tabs, until it's
+// given another.
+fn dice_stored_since() -> SavedShapes? {
+  text = try Storage.get(:local, dice_key)
+  if text == @left_in_storage { none } else { json.try_decode<SavedShapes>(text) }
+}
+
+fn save(dice: SavedShapes) {
+  @saved.set(dice)
+  if @saved.has_failed { @left_in_storage = Storage.get(:local, dice_key) }
 }
 
 // A gesture reshapes a die many times, and Undo goes back to the one that `begins_step`. This
@@ -85,7 +105,7 @@ pub fn reshape(die: Die, shape: Shape, begins_step: Bool = true) -> Bool {
   if begins_step { @history.record(@game.shapes) }
   @game.reshape(die, Frozen.of(shape))
   remembering.forget(die)
-  @saved.set(SavedShapes { dice: @game.shapes.map(current => current.points) })
+  save(SavedShapes { dice: @game.shapes.map(current => current.points) })
   true
 }
 
@@ -112,8 +132,14 @@ pub fn record_throw(editions: Editions, round: Round) {
   catch_up()
   @game.record(:player, editions, round)
 
+  has_room = remembering.store(@game)
+  if has_room {
+    ticks.try_again()
+    if @saved.has_failed { save(copy @saved.value) }
+  }
+
   // Records come back only with their dice, so those need room too.
-  if not remembering.store(@game) or @saved.has_failed { remembering.warn_of_no_room() }
+  if not has_room or @saved.has_failed { remembering.warn_of_no_room() }
 }
 
 pub fn clear_throws() {
