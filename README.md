@@ -7,7 +7,7 @@ Coral (2, 4, 9) tends to beat Honey (1, 6, 8), which tends to beat Sky (3, 5, 7)
 - **Five puzzles** ask for things such as a circle that runs backward. The browser remembers them, and the dice's shapes.
 - **Keep** sets of dice on a shelf, to compare, take down again or pass to a friend as a file.
 
-It's written in Stet, whose pages are experimental, and has been tried only in Chromium.
+It's written in Stet, whose pages are experimental, and has been tried only in Chromium. A limit: the page needs WebAssembly, and is blank without it.
 
     stet run --watch    # serves it at http://127.0.0.1:8080
     stet test --scripts # needs Node 22.15 or later, and Chromium
@@ -70,7 +70,7 @@ What's proved is the rules themselves. The physics, the drawing, the storage and
 - Proved: counting, reading back or clearing your throws changes neither the shapes nor the copies, and those alone decide whether a puzzle is solved or a set is measured.
 - Tested: the page counts each throw just once, and as yours and not a copy's.
 - Tested: storing the records and reading them back, through reloads, in two tabs that take turns and three that roll at once, with damage and with no room. The records are compared with a plain count of the tags. Clear my throws is tested too, also by keyboard and at a width of 320.
-- A limit: a browser has no lock on this storage, so if throws land in two tabs at nearly the same moment, one of them may be lost. Three windows that kept tossing together lost about one throw in twenty. A browser that's killed may lose its last minute of changes to the records, as it may to the dice.
+- A limit: a browser has no lock on this storage, so windows that roll at the same moment may lose a throw. Three windows that kept tossing together lost about one throw in twenty. A browser that's killed may lose its last minute of changes to the records, as it may to the dice.
 
 **The copies foretell Toss.** Luck aside, a number's share among them is within four points of its share under Toss, and an arrow is within three. They're tossed together in a tray of their own, by the code that Toss uses. Hurls and flings by hand needn't agree.
 - Tested: those limits, for drawn slabs, bars, wedges, lumps and battered dice. Given the same luck, the copies land exactly as tosses do.
@@ -80,6 +80,7 @@ What's proved is the rules themselves. The physics, the drawing, the storage and
 
 **Scrolling from the tray never changes a die or a record.** A finger that sets off more up or down than sideways scrolls the page and does nothing else, so a throw that's rolling still counts. A tap throws, and so does a finger that sets off sideways, which may then turn any way. A mouse throws in any direction.
 - Tested: each of those in Chromium at a width of 390, and drawn swipes of many slants and speeds that rest first or turn later. No real phone has been tried.
+- A limit: the circle is different. A finger on a die molds it, and so do two fingers around it. Neither scrolls or zooms.
 
 **A fling is as hard as your hand made it, however slowly the page draws.** Its speed goes by the times at which the browser saw the pointer, mostly over the last tenth of a second. A pointer that's let go within 0.05 seconds of its last move is taken to be still moving.
 - Tested: carrying the dice over half the tray in 0.4 seconds dents nothing, at 2 to 21 frames a second and with Chromium's CPU slowed 4, 6 and 12 times. Doing it in 0.1 seconds dents them, and so does 0.15 at full speed. No fling is faster than the hand ever went.
