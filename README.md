@@ -74,8 +74,8 @@ What's proved is the rules themselves. The physics, the drawing, the storage and
 
 **The copies foretell Toss.** Luck aside, a number's share among them is within four points of its share under Toss, and an arrow is within three. They're tossed together in a tray of their own, by the code that Toss uses. Hurls and flings by hand needn't agree.
 - Tested: those limits, for drawn slabs, bars, wedges, lumps and battered dice. Given the same luck, the copies land exactly as tosses do.
-- Proved: Toss, Hurl and the copies all hold the dice for the same time before they fling them, counted in the tray's own steps and not by a clock. So a slow device takes longer over a throw.
-- Tested: given the same luck, Toss and Hurl land in the very same places at 4 frames a second as at 60.
+- Proved: the fling that Toss, Hurl and the copies share is only ever made when the hand has counted one fixed number of the tray's steps.
+- Tested: given the same luck, Toss and Hurl land in the very same places at 4 frames a second as at 60. A slow device only takes longer over them.
 - Tested: no figure is left over from a neighbor's old shape, for a die that's almost always cocked and for a cube beside two slabs.
 
 **Scrolling from the tray never changes a die or a record.** A finger that sets off more up or down than sideways scrolls the page and does nothing else, so a throw that's rolling still counts. A tap throws, and so does a finger that sets off sideways, which may then turn any way. A mouse throws in any direction.

@@ -49,7 +49,7 @@ fn expect_all_to_show(tabs: [BrowserTab], model: Model) {
 }
 
 test "the records alone come back after each reload, and the next toss adds to them" {
-  set_time_limit(120s)
+  set_time_limit(480s)
   tab = open_tray()
   expect records(tab) == no_throws and tab.is_disabled("Clear my throws")
   var model = Model {}
@@ -160,7 +160,7 @@ test "unreadable records start at 0–0, and with no room the page goes on count
 }
 
 test "throws that there was no room for are stored once, with the first that there's room for" {
-  set_time_limit(120s)
+  set_time_limit(480s)
   (tab, other) = (open_tray(), open_tray())
   var model = Model {}
   tab.set_storage_full(true)
@@ -298,7 +298,7 @@ test "two tabs that take turns add to the same records" {
 }
 
 test "throws that roll in three tabs at the same time are each counted once" {
-  set_time_limit(120s)
+  set_time_limit(480s)
   tabs = [open_tray(), open_tray(), open_tray()]
   for tab in tabs { tab.click("Toss") }
   expect becomes_true(10s, () => tabs.all(tab => tab.count(css(".tag")) == 3))

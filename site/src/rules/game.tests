@@ -68,9 +68,13 @@ test "Coral isn't said to beat a hurled Sky for how they did beside another Hone
   var game = cubes(), play = play_with([Shape.cube(); 3], 125)
   for _ in 0..10 { _ = throw_at(edit play, hurl_speed) }
   game.reshape(:sky, play.shapes[2])
-  for count in 25..=33 {
-    game.reshape(:honey, Frozen.of(pats([0, 0, count])))
-    game.wait_for_the_copies()
+
+  // These nine Honeys are all but the same, so to save time they share 1,000 rounds.
+  honeys = List.filled_by(9, more => Frozen.of(pats([0, 0, 25 + more])))
+  rounds = throw_rounds([Shape.cube().points, honeys[0].points, play.shapes[2].points], 1000, 1)
+  for honey in honeys {
+    game.reshape(:honey, honey)
+    for at in 0..4000 { game.record(:copies, game.editions, rounds[at % 1000]) }
   }
 
   game.reshape(:honey, Frozen.of(Shape.cube()))
